@@ -1,0 +1,138 @@
+// Solves one building: whether it stays warm, the flow that it draws and how warm the water
+// returns.
+import ./building { Building }
+import ./laws
+import ./lemmas
+import ./units { Hundredths, Outdoor, Supply, coldest, max_supply, min_supply }
+
+// 55 degrees times 45, which is how much warmer than the room a radiator's ends are at its rating.
+const rated_warmth = 5500 * 4500
+
+type Watts = Int where 0 <= it <= 5_000_000
+pub type LitersAnHour = Int where 1 <= it <= 500_000
+
+// How a building runs once its valve has settled.
+pub data Running { is_warm: Bool, flow: LitersAnHour, returning: Hundredths, indoor: Hundredths }
+
+pub fn max_flow(building: Building) -> LitersAnHour { building.max_flow.units * 10 }
+
+// Whether the building gets enough heat from water at this temperature.
+pub fn stays_warm(building: Building, outdoor: Outdoor, supply: Hundredths) -> Bool {
+  claim result == laws.gets_enough_heat(building, outdoor, supply)
+
+  // The radiators do best with the warmest return that the water allows, so only that one is tried.
+  spec watts = heat_lost(building, outdoor, building.room * 100)
+  spec warmest = supply - cooling_at_max_flow(building, watts)
+  prove watts == laws.heat_lost(building, outdoor)
+  prove every returning in 0..supply {
+    laws.water_carries(watts, max_flow(building), supply, returning) == (returning <= warmest)
+  }
+
+  proof lemmas.warmest_return_decides(building, outdoor, supply, warmest)
+
+  can_hold(building, outdoor, supply, building.room * 100)
+}
+
+// A warm building's valve closes until the radiators give just what's needed. A cold one's is wide
+// open, and its rooms cool until they lose no more than they get.
+pub fn solve(building: Building, outdoor: Outdoor, supply: Supply) -> Running {
+  claim result.is_warm == laws.gets_enough_heat(building, outdoor, supply * 100)
+  claim result.indoor < result.returning <= supply * 100
+  claim result.flow <= building.max_flow.units * 10
+  claim result.is_warm == (result.indoor == building.room * 100)
+  claim if result.is_warm {
+    laws.heats(building, outdoor, result.flow, supply * 100, result.returning)
+  }
+
+  if stays_warm(building, outdoor, supply * 100) {
+    throttled(building, outdoor, supply * 100)
+  } else {
+    wide_open(building, outdoor, supply * 100)
+  }
+}
+
+// The coolest supply that keeps the building warm, or none if the plant's hottest doesn't.
+pub fn supply_needed(building: Building, outdoor: Outdoor) -> Hundredths? {
+  claim every supply in min_supply * 100..=max_supply * 100 {
+    laws.gets_enough_heat(building, outdoor, supply)
+      == (result is some(needed) and supply >= needed)
+  }
+
+  if not stays_warm(building, outdoor, max_supply * 100) {
+    proof lemmas.hotter_is_never_worse(building, outdoor, max_supply * 100)
+    return none
+  }
+
+  needed = threshold(building.room * 100, max_supply * 100, it => stays_warm(building, outdoor, it))
+  proof lemmas.hotter_is_never_worse(building, outdoor, needed)
+  proof lemmas.hotter_is_never_worse(building, outdoor, needed - 1)
+  needed
+}
+
+fn throttled(building: Building, outdoor: Outdoor, supply: Hundredths) -> Running {
+  room = building.room * 100
+  watts = heat_lost(building, outdoor, room)
+  warmest = supply - cooling_at_max_flow(building, watts)
+  returning = threshold(room, warmest, it => radiators_give(building, watts, supply, it, room))
+  flow = (watts * 100_000).ceil_div(1163 * (supply - returning))
+  Running { is_warm: true, flow, returning, indoor: room }
+}
+
+fn wide_open(building: Building, outdoor: Outdoor, supply: Hundredths) -> Running {
+  too_warm =
+    threshold(outdoor * 100, building.room * 100, it => not can_hold(building, outdoor, supply, it))
+  indoor = too_warm - 1
+  returning = supply - cooling_at_max_flow(building, heat_lost(building, outdoor, indoor))
+  Running { is_warm: false, flow: max_flow(building), returning, indoor }
+}
+
+// Whether a wide-open valve brings enough heat to keep the rooms at `indoor`.
+fn can_hold(building: Building, outdoor: Outdoor, supply: Hundredths, indoor: Hundredths) -> Bool {
+  watts = heat_lost(building, outdoor, indoor)
+  returning = supply - cooling_at_max_flow(building, watts)
+  returning > indoor and radiators_give(building, watts, supply, returning, indoor)
+}
+
+fn heat_lost(building: Building, outdoor: Outdoor, indoor: Hundredths) -> Watts {
+  require outdoor * 100 <= indoor <= building.room * 100
+
+  (building.demand.units * (indoor - outdoor * 100)).ceil_div(building.room - coldest)
+}
+
+// How far the water has to cool to give up this much heat, in hundredths of a degree.
+fn cooling_at_max_flow(building: Building, watts: Watts) -> Int {
+  (watts * 100_000).ceil_div(1163 * max_flow(building))
+}
+
+// This is the radiator law of laws.stet, with a million canceled from each side so that it fits in
+// 128 bits.
+fn radiators_give(
+  building: Building,
+  watts: Watts,
+  supply: Hundredths,
+  returning: Hundredths,
+  indoor: Hundredths,
+) -> Bool {
+  rating = i128(building.radiators.units)
+  warmth = i128((supply - indoor) * (returning - indoor))
+  heat = i128(watts)
+  rating * rating * rating * warmth * warmth
+    >= heat * heat * heat * (rated_warmth * rated_warmth / 1_000_000)
+}
+
+// Halves its way to the temperature at which `holds` turns true, given that it's false at `below`
+// and true at `top`.
+fn threshold(below: Hundredths, top: Hundredths, holds: fn(Hundredths) -> Bool) -> Hundredths {
+  require below < top
+  claim below < result <= top
+  claim result == top or holds(result)
+  claim result == below + 1 or not holds(result - 1)
+
+  var low = below, high = top
+  while high - low > 1 {
+    middle = low + (high - low) / 2
+    if holds(middle) { high = middle } else { low = middle }
+  }
+
+  high
+}

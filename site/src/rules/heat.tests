@@ -1,0 +1,61 @@
+// Its radiators are just big enough at their own rating, and 8.6 m³/h carries 100 kW over 10
+// degrees.
+const textbook = Building { id: 1, name: "Textbook", demand: 100, radiators: 100, max_flow: 8.6 }
+
+test "radiators run at their rating when the building needs just that" {
+  running = solve(textbook, -20, 75)
+  expect running == Running { is_warm: true, flow: 8599, returning: 6500, indoor: 2000 }
+  expect supply_needed(textbook, -20) == 7500
+}
+
+test "hotter water returns cooler, and less of it is drawn" {
+  // The ends' excess has to multiply to 55 × 45, and 2475 / 75 is 33.
+  running = solve(textbook, -20, 95)
+  expect (running.returning, running.flow) == (5300, 2048)
+}
+
+test "a degree too cool opens the valve and chills the rooms" {
+  running = solve(textbook, -20, 74)
+  expect not running.is_warm and running.flow == 8600
+
+  // Each degree indoors takes 2.066 degrees of supply here, so the rooms lose 0.484.
+  expect running.indoor == 1951
+}
+
+test "a flow that's too small can't be made up for by any supply" {
+  starved = Building { ..textbook, max_flow: 0.5 }
+  expect supply_needed(starved, -20) is none
+  expect supply_needed(starved, 10) is not none
+}
+
+test "the extremes of every field can be solved" {
+  building = Building {
+    id: 1,
+    name: "Extreme",
+    demand: each(1, 5000),
+    radiators: each(1, 20_000),
+    max_flow: each(0.01, 500),
+    room: each(16, 25),
+  }
+
+  supply = each(30, 120)
+  running = solve(building, each(-20, 15), supply)
+  expect running.returning <= supply * 100
+}
+
+// The same physics in floats, solved for the supply in closed form.
+fn textbook_supply(building: Building, outdoor: Outdoor) -> F64 {
+  share = F64(building.room - outdoor) / F64(building.room + 20)
+  watts = (F64(building.demand.units) * 100.0 * share).ceil()
+  mean = 2475.0.sqrt() * (watts / (F64(building.radiators.units) * 100.0)).pow(0.75)
+  cooling = watts / (1.163 * F64(building.max_flow.units) * 10.0)
+  F64(building.room) + cooling / 2.0 + (mean * mean + cooling * cooling / 4.0).sqrt()
+}
+
+test "the supply needed agrees with the closed form" (building: Building, outdoor: Outdoor) {
+  expected = textbook_supply(building, outdoor)
+  match supply_needed(building, outdoor) {
+    some(needed) => expect (F64(needed) / 100.0).is_near(expected, 0.021)
+    none => expect expected > 119.98
+  }
+}

@@ -1,0 +1,16 @@
+// The temperatures that the rules work in. They're all whole numbers, so that no verdict depends on
+// how a float was rounded.
+
+pub const coldest = -20
+pub const mildest = 15
+pub const min_supply = 30
+pub const max_supply = 120
+
+// An outdoor temperature at which a curve is checked, in °C.
+pub type Outdoor = Int where coldest <= it <= mildest
+
+// A temperature at which the plant can send water, in °C.
+pub type Supply = Int where min_supply <= it <= max_supply, "Give a whole number from 30 to 120."
+
+// A temperature that was solved for, in hundredths of a degree, so 2150 is 21.5 °C.
+pub type Hundredths = Int where coldest * 100 <= it <= max_supply * 100
