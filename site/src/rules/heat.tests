@@ -1,6 +1,4 @@
-// Its radiators are just big enough at their own rating, and 8.6 m³/h carries 100 kW over 10
-// degrees.
-const textbook = Building { id: 1, name: "Textbook", demand: 100, radiators: 100, max_flow: 8.6 }
+import ./examples { textbook }
 
 test "radiators run at their rating when the building needs just that" {
   running = solve(textbook, -20, 75)

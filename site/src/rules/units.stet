@@ -9,6 +9,8 @@ pub const max_supply = 120
 // An outdoor temperature at which a curve is checked, in °C.
 pub type Outdoor = Int where coldest <= it <= mildest
 
+pub const outdoors: List<Outdoor> = List.filled_by(mildest - coldest + 1, i => coldest + i)
+
 // A temperature at which the plant can send water, in °C.
 pub type Supply = Int where min_supply <= it <= max_supply, "Give a whole number from 30 to 120."
 

@@ -1,0 +1,69 @@
+// Decides whether a curve is accepted, and writes the file that goes to the plant's controller.
+import ./building { Building }
+import ./curve { Curve, Point }
+import ./heat
+import ./laws
+import ./units { Outdoor, coldest, mildest, outdoors }
+
+pub spec fn all_get_enough_heat(buildings: [Building], outdoor: Int, supply: Int) -> Bool {
+  every building in buildings { laws.gets_enough_heat(building, outdoor, supply * 100) }
+}
+
+// The outdoor degrees at which some building is short of heat, coldest first.
+pub fn short_degrees(buildings: [Building], curve: Curve) -> List<Outdoor> {
+  claim every outdoor: Outdoor {
+    result.has(outdoor) == not all_get_enough_heat(buildings, outdoor, curve.supply_at(outdoor))
+  }
+
+  var short = List<Outdoor>()
+  for outdoor in coldest..=mildest {
+    supply = curve.supply_at(outdoor) * 100
+    if not buildings.all(it => heat.stays_warm(it, outdoor, supply)) { short.push(outdoor) }
+  }
+
+  short
+}
+
+// The curve's point for each outdoor degree, or none if the curve isn't accepted.
+pub fn accepted_points(buildings: [Building], curve: Curve) -> List<Point>? {
+  claim (result is not none) == every outdoor: Outdoor {
+    all_get_enough_heat(buildings, outdoor, curve.supply_at(outdoor))
+  }
+
+  claim if result is some(points) {
+    points.size == 36 and every i, point in points {
+      point.outdoor == i - 20 and point.supply == curve.supply_at(point.outdoor)
+    }
+  }
+
+  // Whatever the curve was, nobody who follows these points leaves a building cold.
+  claim if result is some(points) {
+    every point in points { all_get_enough_heat(buildings, point.outdoor, point.supply) }
+  }
+
+  if not short_degrees(buildings, curve).is_empty() { return none }
+  outdoors.map(outdoor => Point { outdoor, supply: curve.supply_at(outdoor) })
+}
+
+// The accepted points as CSV. There's no file for a curve that isn't accepted.
+pub fn export_file(buildings: [Building], curve: Curve) -> Text? {
+  claim match accepted_points(buildings, curve) {
+    some(points) =>
+      result is some(text) and text.bytes == "outdoor_c,supply_c\n".bytes + rows(points)
+    none => result is none
+  }
+
+  points = try accepted_points(buildings, curve)
+  var text: Text = "outdoor_c,supply_c\n"
+  for at, point in points {
+    invariant text.bytes == "outdoor_c,supply_c\n".bytes + rows(points[..at])
+
+    text.add("{point.outdoor},{point.supply}\n")
+  }
+
+  text
+}
+
+pub spec fn rows(points: [Point]) -> [u8] {
+  points.flat_map(point => "{point.outdoor},{point.supply}\n".bytes)
+}
