@@ -10,3 +10,13 @@ pub const textbook = Building {
   radiators: 100,
   max_flow: 8.6,
 }
+
+// Its radiators are generous, but its flow has to cool by 57 degrees at -20 °C. So it needs hotter
+// water than the textbook building in hard frost, and cooler water on mild days.
+pub const narrow_pipe = Building {
+  id: 2,
+  name: "Narrow",
+  demand: 100,
+  radiators: 200,
+  max_flow: 1.5,
+}

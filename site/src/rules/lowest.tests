@@ -1,0 +1,40 @@
+import ./acceptance { short_degrees }
+import ./building { CubicMetersAnHour, Kilowatts }
+import ./examples { narrow_pipe, textbook }
+
+test "the limit passes from one building to another as it gets milder" {
+  found = limits([textbook, narrow_pipe])
+
+  // By the closed form, Narrow needs 89.9 °C at -20 °C, and Textbook needs 31.1 °C at 15 °C.
+  // They cross between 13 and 14 °C.
+  expect found[0] == Limit { outdoor: -20, supply: 90, set_by: narrow_pipe }
+  expect found[35] == Limit { outdoor: 15, supply: 32, set_by: textbook }
+  expect stretches(found).map(it => (it.building.id, it.from, it.to)) == [(2, -20, 13), (1, 14, 15)]
+}
+
+test "with no buildings, nothing holds the curve above the plant's coolest" {
+  expect curve_along(limits([])) == Curve.straight(30, 30)
+  expect stretches(limits([])).is_empty()
+}
+
+test "there's no lowest curve if a building can't be kept warm" {
+  starved = Building { ..narrow_pipe, max_flow: 0.5 }
+  found = limits([textbook, starved])
+  expect found[0] == Limit { outdoor: -20, supply: none, set_by: starved }
+  expect curve_along(found) is none
+}
+
+test "the lowest curve is accepted, and fails wherever it's lowered" (sizes: [(u8, u8); 3]) {
+  buildings = sizes.map(((radiators, flow)) => Building {
+    ..textbook,
+    radiators: Kilowatts.units(600 + Int(radiators) * 10),
+    max_flow: CubicMetersAnHour.units(200 + Int(flow) * 4),
+  })
+
+  curve = curve_along(limits(buildings)) else panic("all of these can be heated")
+  expect short_degrees(buildings, curve).is_empty()
+
+  lowered = Curve.through(outdoors.map(it => max(curve.supply_at(it) - 1, min_supply)))
+  expect short_degrees(buildings, lowered)
+    == outdoors.filter(it => curve.supply_at(it) > min_supply)
+}
