@@ -1,0 +1,19 @@
+import ./examples { narrow_pipe, textbook }
+
+const pipes = Pipes { route: 1000, leakage: 0.25 }
+
+test "returns are mixed in proportion to their flows" {
+  // 1753 liters at 50.94 °C and 1246 liters at 30.94 °C.
+  expect mix([textbook, narrow_pipe], -20, 100) == Mixed { flow: 2999, returning: 4264 }
+}
+
+test "both pipes lose heat to the ground" {
+  // 250 W a degree, over 70 degrees in the supply pipe and 60 in the return.
+  expect run_winter([textbook], Curve.straight(75, 50), pipes, :mild)[0].lost_kw == 32.5
+}
+
+test "a winter's losses agree with a model in floats" {
+  (winter, expected) = each((Winter.mild, 106.21), (Winter.typical, 116.35), (Winter.harsh, 128.49))
+  degrees = run_winter([textbook, narrow_pipe], Curve.straight(100, 50), pipes, winter)
+  expect megawatt_hours_lost(degrees).is_near(expected, 0.05)
+}
