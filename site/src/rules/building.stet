@@ -4,9 +4,11 @@ import json { Json }
 pub type Kilowatts = Decimal(1)
 pub type CubicMetersAnHour = Decimal(2)
 
+pub const max_rating: Kilowatts = 20_000
+
 pub type Name = Text where not it.is_blank() and it.size <= 80, "Give it a short name."
 pub type Demand = Kilowatts where 1 <= it <= 5000, "Give a demand from 1 to 5000 kW."
-pub type Rating = Kilowatts where 1 <= it <= 20_000, "Give a size from 1 to 20000 kW."
+pub type Rating = Kilowatts where 1 <= it <= max_rating, "Give a size from 1 to 20000 kW."
 pub type Flow = CubicMetersAnHour where 0.01 <= it <= 500, "Give a flow from 0.01 to 500 m³/h."
 
 // Every room is warmer than the mildest day and cooler than the coolest supply, so a building
