@@ -1,0 +1,27 @@
+// What the page tests share. Their expected figures come from a separate model of the same physics,
+// in floats and in closed form.
+import json
+import test_tabs { BrowserTab, css, open_blank_tab }
+import ./rules/building { Building }
+import ./rules/curve { Curve }
+import ./rules/examples { narrow_pipe, textbook }
+import ./rules/network { Pipes }
+import ./rules/plan { Plan }
+
+// Opens the page on a small network, with a curve that runs straight from 100 °C to 50 °C.
+pub fn open_network(
+  buildings: List<Building> = [textbook, narrow_pipe],
+  curve: Curve = Curve.straight(100, 50),
+) -> BrowserTab {
+  pipes = Pipes { route: 1000, leakage: 0.25 }
+  plan = Plan { buildings, pipes, winter: :typical, curve, today: Curve.straight(100, 50) }
+  tab = open_blank_tab()
+  tab.store(:local, "heating-plan", json.encode(plan))
+  tab.visit("/")
+  tab
+}
+
+pub fn verdict(tab: BrowserTab) -> List<Text> { tab.texts(css(".verdict p > *")) }
+
+// The points of the line that's drawn, with each supply negated.
+pub fn drawn_curve(tab: BrowserTab) -> Text? { tab.attribute(css("polyline.supply"), "points") }

@@ -1,0 +1,38 @@
+import test_tabs { BrowserTab, css }
+import ../helpers { drawn_curve, open_network, verdict }
+
+with test_tabs
+
+fn of_column(tab: BrowserTab, outdoor: Int, part: Str, name: Str) -> Int? {
+  text = try tab.attribute(css(".plot g:nth-of-type({outdoor + 21}) {part}"), name)
+  text.to_int()
+}
+
+test "the columns stand at the lowest workable supply" {
+  tab = open_network()
+  tops = [-20, -10, 0, 10, 15].map(outdoor => of_column(tab, outdoor, ".needed", "y") else 0)
+  expect tops == [-90, -74, -58, -40, -32]
+  expect of_column(tab, -20, ".spare", "height") == 10
+  expect tab.attribute(css(".limit-strip li", text: "Textbook"), "title") == "Textbook, 14 to 15 °C"
+}
+
+test "the lines show the supply, today's curve and the mixed return" {
+  tab = open_network(curve: Curve.straight(100, 60))
+  expect drawn_curve(tab) == "-20,-100 15,-60"
+  expect tab.attribute(css("polyline.today"), "points") == "-20,-100 15,-50"
+  expect (tab.attribute(css("polyline.return"), "points") else "").starts_with("-20,-42.64 -19,")
+}
+
+test "a curve that's too cool names who's cold, and marks each degree" {
+  // This sends 87, 85, 84, 83, 82, 81, 80 and 79 where 90, 89, 87, 86, 84, 82, 81 and 79 are
+  // needed.
+  tab = open_network(curve: Curve.straight(87, 50))
+  expect verdict(tab) == ["Not accepted", "Too cool for Narrow at −20 to −14 °C."]
+  expect tab.count(css("rect.short")) == 7
+  expect of_column(tab, -19, ".short", "height") == 4
+}
+
+test "the strip of hours peaks at the winter's middle" {
+  tab = open_network()
+  expect tab.attribute(css(".hours-strip :nth-child(22)"), "title") == "341 hours at 1 °C"
+}

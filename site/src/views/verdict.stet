@@ -1,0 +1,32 @@
+// Says whether the curve is accepted, and if not, who goes cold and when.
+import icons { Icon }
+import ../rules/heat
+import ../state
+import ./words
+
+live cold_names = state.buildings
+  .filter(building => state.short_degrees.any(outdoor => {
+    not heat.stays_warm(building, outdoor, state.curve.supply_at(outdoor) * 100)
+  }))
+  .map(building => building.name)
+
+pub view Verdict() {
+  <div class="verdict" class.accepted={state.is_accepted} role="status">
+    <Icon name={if state.is_accepted { icons.circle_check } else { icons.snowflake }}/>
+    if state.buildings.is_empty() {
+      <p><strong>"Nothing to check"</strong><span>"Add a building to begin."</span></p>
+    } else if state.is_accepted {
+      <p>
+        <strong>"Accepted"</strong>
+        <span>"Every building stays warm at all 36 outdoor degrees."</span>
+      </p>
+    } else {
+      <p>
+        <strong>"Not accepted"</strong>
+        <span>
+          "Too cool for {words.listed(@cold_names)} at {words.spans(state.short_degrees)}."
+        </span>
+      </p>
+    }
+  </div>
+}

@@ -1,0 +1,38 @@
+// How numbers and lists are put into words.
+import ../rules/units { Hundredths, Outdoor }
+
+pub fn signed(number: Int) -> Text {
+  if number < 0 { "−{-number}" } else { "{number}" }
+}
+
+pub fn celsius(degrees: Int) -> Text { "{signed(degrees)} °C" }
+
+// This rounds down, so that a room that's short of 20 °C never reads as 20.0.
+pub fn to_a_tenth(temperature: Hundredths) -> Text {
+  tenths = temperature.floor_div(10)
+  sign = if tenths < 0 { "−" } else { "" }
+  "{sign}{tenths.abs() / 10}.{tenths.abs() % 10} °C"
+}
+
+pub fn span(from: Outdoor, to: Outdoor) -> Text {
+  if from == to { celsius(from) } else { "{signed(from)} to {celsius(to)}" }
+}
+
+// Ascending degrees, with each unbroken run as a span.
+pub fn spans(degrees: [Outdoor]) -> Text {
+  starts = degrees.filter(it => not degrees.any(other => other == it - 1))
+  ends = degrees.filter(it => not degrees.any(other => other == it + 1))
+  listed(List.filled_by(starts.size, i => span(starts[i], ends[i])))
+}
+
+// "A, B and C". A long list is cut short.
+pub fn listed(items: [Text]) -> Text {
+  if items.size > 4 { return "{items[..3].join(", ")} and {items.size - 3} more" }
+  if items.size < 2 { return items.join("") }
+  "{items[..items.size - 1].join(", ")} and {items[items.size - 1]}"
+}
+
+expect to_a_tenth(1999) == "19.9 °C"
+expect to_a_tenth(-41) == "−0.5 °C"
+expect spans([-20, -19, -18, 0, 4, 5]) == "−20 to −18 °C, 0 °C and 4 to 5 °C"
+expect listed(["A", "B", "C", "D", "E"]) == "A, B, C and 2 more"
