@@ -26,7 +26,7 @@
 [data-tint="6"] { --tint: #7f9c2c }
 [data-tint="7"] { --tint: #b08f22 }
 
-body { background: var(--paper) }
+html, body { background: var(--paper) }
 
 .page { max-width: 92rem; margin: 0 auto; padding: 0.9rem 1.25rem 3rem }
 

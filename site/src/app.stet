@@ -1,9 +1,10 @@
 // A page for finding how cool a district heating network can run.
+import ./views/commands { CurveButtons, HistoryButtons }
 import ./views/chart { Chart }
 import ./views/verdict { Verdict }
 
 view Page() {
-  <div class="page">
+  <div class="page" on.keydown={commands.press(event)}>
     <header class="masthead">
       <hgroup>
         <h1>"Heating Curve for Cold Days"</h1>
@@ -11,10 +12,11 @@ view Page() {
           "Cooler water loses less heat on its way. Drag the curve down until someone gets cold."
         </p>
       </hgroup>
+      <div class="row"><HistoryButtons/></div>
     </header>
     <main>
       <section class="panel curve-panel" aria-label="The curve">
-        <header><Verdict/></header>
+        <header><Verdict/><CurveButtons/></header>
         <Chart/>
       </section>
     </main>

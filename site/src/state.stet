@@ -1,19 +1,95 @@
 // The plan that's being worked on, and all that follows from it.
 import storage
+import extra/undo
 import ./rules/acceptance
+import ./rules/curve { Curve, Point }
 import ./rules/lowest
 import ./rules/network
+import ./rules/plan { Plan }
 import ./rules/sample
+import ./rules/units { Outdoor, Supply, nearest_supply }
 
-live saved = storage.slot("heating-plan", sample.district)
+// A drag only shows on top of the saved curve until it's let go, so it can be dropped at any time.
+data Drag { outdoor: Outdoor, from: Supply, to: Supply }
+
+var history = undo.History<Plan>.new(max_steps: 200)
+var drag: Drag? = none
+
+// The outdoor degree that's being looked at.
+pub var outdoor: Outdoor = -6
+
+live saved = storage.slot("heating-plan", sample.district, on.outside_change: forget_history())
 
 pub live buildings = @saved.value.buildings
 pub live pipes = @saved.value.pipes
 pub live winter = @saved.value.winter
 pub live today = @saved.value.today
-pub live curve = @saved.value.curve
+pub live shown_curve = dragged(@saved.value.curve, @drag)
+pub live can_undo = @history.can_undo()
+pub live can_redo = @history.can_redo()
 
-pub live short_degrees = acceptance.short_degrees(@buildings, @curve)
+pub live short_degrees = acceptance.short_degrees(@buildings, @shown_curve)
 pub live is_accepted = @short_degrees.is_empty() and not @buildings.is_empty()
 pub live limits = lowest.limits(@buildings)
-pub live degrees = network.run_winter(@buildings, @curve, @pipes, @winter)
+pub live lowest_curve = lowest.curve_along(@limits)
+pub live degrees = network.run_winter(@buildings, @shown_curve, @pipes, @winter)
+
+pub fn look_at(chosen: Outdoor) { @outdoor = chosen }
+
+// Makes a change as one step that can be undone.
+pub fn change(make_change: fn(edit Plan)) {
+  var changed = copy @saved.value
+  @history.change(edit changed, make_change)
+  save(changed)
+}
+
+pub fn set_curve(next: Curve) { change(it => it.curve = next) }
+
+// Asking for the supply that's already sent adds no point.
+pub fn set_supply(at: Outdoor, supply: Supply) {
+  if supply == @shown_curve.supply_at(at) { return }
+  set_curve(@shown_curve.with_point(Point { outdoor: at, supply }))
+}
+
+pub fn undo_change() {
+  var earlier = copy @saved.value
+  if @history.undo(edit earlier) { save(earlier) }
+}
+
+pub fn redo_change() {
+  var later = copy @saved.value
+  if @history.redo(edit later) { save(later) }
+}
+
+pub fn begin_drag(at: Outdoor) {
+  supply = @saved.value.curve.supply_at(at)
+  @drag = Drag { outdoor: at, from: supply, to: supply }
+}
+
+pub fn drag_by(distance: Int) {
+  if edit @drag is some(held) { held.to = nearest_supply(held.from + distance) }
+}
+
+pub fn finish_drag() {
+  if @drag is not none { set_curve(@shown_curve) }
+}
+
+pub fn cancel_drag() { @drag = none }
+
+fn dragged(start: Curve, held: Drag?) -> Curve {
+  match held {
+    some(it) if it.to != it.from => start.with_point(Point { outdoor: it.outdoor, supply: it.to })
+    else => start
+  }
+}
+
+fn save(next: Plan) {
+  @drag = none
+  @saved.set(next)
+}
+
+// Another tab has changed the plan, and an Undo here would erase its work.
+fn forget_history() {
+  @drag = none
+  @history.clear()
+}

@@ -1,6 +1,6 @@
 // A heating curve, as the points that an operator drags and the straight lines between them.
 import json { Json }
-import ./units { Outdoor, Supply, coldest, max_supply, mildest, min_supply, outdoors }
+import ./units { Outdoor, Supply, coldest, mildest, nearest_supply, outdoors }
 
 pub data Point { key outdoor: Outdoor, supply: Supply }
 
@@ -58,7 +58,7 @@ pub fn Curve.shifted(self, degrees: i8) -> Curve {
   Curve {
     points: @points.map(point => Point {
       outdoor: point.outdoor,
-      supply: (point.supply + Int(degrees)).clamp(min_supply, max_supply),
+      supply: nearest_supply(point.supply + Int(degrees)),
     }),
   }
 }

@@ -16,3 +16,5 @@ pub type Supply = Int where min_supply <= it <= max_supply, "Give a whole number
 
 // A temperature that was solved for, in hundredths of a degree, so 2150 is 21.5 °C.
 pub type Hundredths = Int where coldest * 100 <= it <= max_supply * 100
+
+pub fn nearest_supply(degrees: Int) -> Supply { degrees.clamp(min_supply, max_supply) }

@@ -7,12 +7,11 @@
   font-variant-numeric: tabular-nums;
 }
 
-.water-axis, .outdoor-axis, .plot, .limit-strip { position: relative }
+.water-axis, .outdoor-axis, .limit-strip { position: relative }
 .water-axis span { position: absolute; right: 0; translate: 0 -50% }
 .outdoor-axis { grid-column: 2; height: 1.2rem }
 .outdoor-axis span { position: absolute; translate: -50% 0 }
 
-.plot { height: clamp(17rem, 100vh - 32rem, 32rem) }
 svg { display: block; width: 100%; height: 100% }
 line, polyline { fill: none; vector-effect: non-scaling-stroke; stroke-linejoin: round }
 
@@ -75,6 +74,5 @@ polyline.return { stroke: var(--cool); stroke-width: 2 }
 
 @media (width < 40rem) {
   .chart { grid-template-columns: 2.3rem minmax(0, 1fr) }
-  .plot { height: 19rem }
   .legend { grid-template-columns: auto; font-size: 0.7rem }
 }

@@ -4,6 +4,7 @@ import ../rules/lowest { Limit }
 import ../rules/units { outdoors }
 import ../state
 import ./colors { tint }
+import ./plot { Plot }
 import ./scale
 import ./words
 
@@ -16,7 +17,7 @@ pub view Chart() {
         <span style.top="{scale.percent_down(water)}%">"{water}°"</span>
       }
     </div>
-    <div class="plot"><Drawing/><Legend/></div>
+    <Plot><Drawing/><Legend/></Plot>
     <div class="outdoor-axis" aria-hidden="true">
       for outdoor in outdoors if outdoor % 5 == 0 {
         <span style.left="{scale.percent_across(outdoor)}%">"{words.signed(outdoor)}°"</span>
@@ -44,14 +45,14 @@ view Drawing() {
     for limit in state.limits { <Column limit={limit}/> }
     <polyline class="today" points={line_through(state.today)}/>
     <polyline class="return" points={@returns.join(" ")}/>
-    <polyline class="supply" points={line_through(state.curve)}/>
+    <polyline class="supply" points={line_through(state.shown_curve)}/>
   </svg>
 }
 
 // One outdoor degree: how high the water has to be, and how far above or below that it's sent.
 view Column(limit: Limit) {
   live needed = limit.supply else scale.top
-  live sent = state.curve.supply_at(limit.outdoor)
+  live sent = state.shown_curve.supply_at(limit.outdoor)
   live x = F64(limit.outdoor) - 0.46
 
   <g data-tint={limit.set_by.map(tint)} class.unworkable={limit.supply is none}>

@@ -6,7 +6,7 @@ import ./words
 
 live cold_names = state.buildings
   .filter(building => state.short_degrees.any(outdoor => {
-    not heat.stays_warm(building, outdoor, state.curve.supply_at(outdoor) * 100)
+    not heat.stays_warm(building, outdoor, state.shown_curve.supply_at(outdoor) * 100)
   }))
   .map(building => building.name)
 

@@ -1,0 +1,101 @@
+import test_tabs { BrowserTab, css, open_tab }
+import ../helpers { drawn_curve, open_network, verdict }
+
+with test_tabs
+
+const straight = "-20,-100 15,-50"
+
+fn point_at(tab: BrowserTab, outdoor: F64, water: F64) {
+  box = tab.bounding_box(css(".plot"))
+  x = (outdoor + 20.5) / 36.0 * box.width
+  tab.point_at(css(".plot"), x, (125.0 - water) / 110.0 * box.height)
+}
+
+fn start_drag(tab: BrowserTab, outdoor: F64, from: F64, to: F64) {
+  point_at(tab, outdoor, from)
+  tab.pointer_down()
+  point_at(tab, outdoor, (from + to) / 2.0)
+  point_at(tab, outdoor, to)
+}
+
+test "a drag is checked as it goes, is saved when it's let go, and is one step to undo" {
+  tab = open_network()
+  start_drag(tab, -20.0, 100.0, 87.0)
+  expect verdict(tab)[0] == "Not accepted"
+  tab.pointer_up()
+  expect tab.is_focused("Supply at −20 °C")
+  tab.click("Undo")
+  expect drawn_curve(tab) == straight and tab.is_disabled("Undo")
+  tab.press("control+shift+z")
+  tab.reload()
+  expect drawn_curve(tab) == "-20,-87 15,-50"
+}
+
+test "dragging the line adds a point, but only clicking it doesn't" {
+  tab = open_network()
+  start_drag(tab, 1.0, 70.0, 70.0)
+  tab.pointer_up()
+  expect drawn_curve(tab) == straight and tab.is_disabled("Undo")
+  start_drag(tab, 1.0, 70.0, 60.0)
+  tab.pointer_up()
+  expect drawn_curve(tab) == "-20,-100 1,-60 15,-50"
+}
+
+test "a drag away from the curve leaves it alone" {
+  tab = open_network()
+  start_drag(tab, 1.0, 40.0, 100.0)
+  tab.pointer_up()
+  expect drawn_curve(tab) == straight
+}
+
+test "a drag past the chart's edge stops at the plant's limit" {
+  tab = open_network()
+  start_drag(tab, 15.0, 50.0, 5.0)
+  tab.pointer_up()
+  expect drawn_curve(tab) == "-20,-100 15,-30"
+}
+
+test "Escape abandons a drag, even if the pointer goes on moving" {
+  tab = open_network()
+  start_drag(tab, -20.0, 100.0, 80.0)
+  tab.press("escape")
+  point_at(tab, -20.0, 70.0)
+  tab.pointer_up()
+  expect drawn_curve(tab) == straight and tab.is_disabled("Undo")
+}
+
+test "a second finger doesn't disturb a drag" {
+  tab = open_network()
+  tab.finger_down(css(".plot svg"), 1.0, -70.0)
+  tab.finger_down(css(".plot svg"), -10.0, -85.0, finger: 2)
+  tab.finger_move(css(".plot svg"), -10.0, -40.0, finger: 2)
+  tab.finger_up(finger: 2)
+  tab.finger_move(css(".plot svg"), 1.0, -80.0)
+  tab.finger_up()
+  expect drawn_curve(tab) == "-20,-100 1,-80 15,-50"
+}
+
+test "another tab's change ends a drag here, and can't be undone from here" {
+  tab = open_network()
+  tab.click("All +1°")
+  start_drag(tab, -20.0, 101.0, 80.0)
+  open_tab("/").click("All +1°")
+  tab.pointer_up()
+  expect drawn_curve(tab) == "-20,-102 15,-52" and tab.is_disabled("Undo")
+}
+
+test "the keys move a point and remove it, but the ends stay" {
+  tab = open_tab("/")
+  for key in ["down", "down", "pageup"] { tab.press_in("Supply at −13 °C", key) }
+  tab.press_in("Supply at 1 °C", "delete")
+  tab.press_in("Supply at 15 °C", "delete")
+  expect drawn_curve(tab) == "-20,-113 -13,-107 -6,-93 8,-74 15,-70"
+}
+
+test "the lowest curve is accepted, and a degree below it fails everywhere" {
+  tab = open_network()
+  tab.click("Drop to lowest")
+  expect verdict(tab)[0] == "Accepted"
+  tab.click("All −1°")
+  expect tab.count(css("rect.short")) == 36
+}
