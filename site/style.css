@@ -42,6 +42,8 @@ html, body { background: var(--paper) }
 .masthead h1 { font-size: 1.65rem; line-height: 1.15 }
 .masthead p { margin: 0; color: var(--muted-foreground) }
 
+main { display: grid; grid-template-columns: minmax(0, 1fr); gap: 0.75rem }
+
 .panel {
   min-width: 0;
   padding: 0.9rem 1.1rem;

@@ -1,6 +1,7 @@
 // A page for finding how cool a district heating network can run.
 import ./views/commands { CurveButtons, HistoryButtons }
 import ./views/chart { Chart }
+import ./views/street { Street }
 import ./views/verdict { Verdict }
 
 view Page() {
@@ -19,6 +20,7 @@ view Page() {
         <header><Verdict/><CurveButtons/></header>
         <Chart/>
       </section>
+      <Street/>
     </main>
   </div>
 }

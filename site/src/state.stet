@@ -7,7 +7,7 @@ import ./rules/lowest
 import ./rules/network
 import ./rules/plan { Plan }
 import ./rules/sample
-import ./rules/units { Outdoor, Supply, nearest_supply }
+import ./rules/units { Outdoor, Supply, coldest, nearest_supply }
 
 // A drag only shows on top of the saved curve until it's let go, so it can be dropped at any time.
 data Drag { outdoor: Outdoor, from: Supply, to: Supply }
@@ -33,6 +33,7 @@ pub live is_accepted = @short_degrees.is_empty() and not @buildings.is_empty()
 pub live limits = lowest.limits(@buildings)
 pub live lowest_curve = lowest.curve_along(@limits)
 pub live degrees = network.run_winter(@buildings, @shown_curve, @pipes, @winter)
+pub live day = @degrees[@outdoor - coldest]
 
 pub fn look_at(chosen: Outdoor) { @outdoor = chosen }
 

@@ -14,7 +14,12 @@ pub type LitersAnHour = Int where 1 <= it <= 500_000
 // How a building runs once its valve has settled.
 pub data Running { is_warm: Bool, flow: LitersAnHour, returning: Hundredths, indoor: Hundredths }
 
-pub fn max_flow(building: Building) -> LitersAnHour { building.max_flow.units * 10 }
+fn max_flow(building: Building) -> LitersAnHour { building.max_flow.units * 10 }
+
+// The share of its maximum flow that a building draws, rounded down.
+pub fn valve_percent(building: Building, running: Running) -> Int {
+  running.flow * 100 / max_flow(building)
+}
 
 // Whether the building gets enough heat from water at this temperature.
 pub fn stays_warm(building: Building, outdoor: Outdoor, supply: Hundredths) -> Bool {

@@ -14,6 +14,11 @@ pub fn to_a_tenth(temperature: Hundredths) -> Text {
   "{sign}{tenths.abs() / 10}.{tenths.abs() % 10} °C"
 }
 
+pub fn cubic_meters(liters: Int) -> Text {
+  hundredths = (liters + 5) / 10
+  "{hundredths / 100}.{(hundredths % 100).zero_pad(2)}"
+}
+
 pub fn span(from: Outdoor, to: Outdoor) -> Text {
   if from == to { celsius(from) } else { "{signed(from)} to {celsius(to)}" }
 }
@@ -36,3 +41,4 @@ expect to_a_tenth(1999) == "19.9 °C"
 expect to_a_tenth(-41) == "−0.5 °C"
 expect spans([-20, -19, -18, 0, 4, 5]) == "−20 to −18 °C, 0 °C and 4 to 5 °C"
 expect listed(["A", "B", "C", "D", "E"]) == "A, B, C and 2 more"
+expect cubic_meters(12_045) == "12.05"

@@ -1,0 +1,81 @@
+// The buildings as they'd be at the outdoor degree that's being looked at.
+import ../rules/heat { Running }
+import ../rules/units { Outdoor, Supply, coldest, mildest }
+import ../state
+import ./house { House }
+import ./words
+
+pub view Street() {
+  live largest = state.buildings.map(building => building.demand.units).max() else 1
+
+  <section class="street" aria-label="The street" style.--frost={frost(state.outdoor)}>
+    <div class="snow"></div>
+    <Controls/>
+    <ul>
+      for building in state.buildings {
+        <House
+          building={building}
+          running={heat.solve(building, state.outdoor, state.day.supply)}
+          share={F64(building.demand.units) / F64(@largest)}
+        />
+      }
+    </ul>
+    if not state.buildings.is_empty() { <Readings/> }
+  </section>
+}
+
+// This runs from 0 on the mildest day to 1 on the coldest, and darkens the sky.
+fn frost(outdoor: Outdoor) -> F64 { F64(mildest - outdoor) / F64(mildest - coldest) }
+
+view Controls() {
+  <div class="controls">
+    <label class="weather">
+      <span>"Outdoors " <output>{words.celsius(state.outdoor)}</output></span>
+      <input
+        type="range"
+        aria-label="Outdoor temperature"
+        min={coldest}
+        max={mildest}
+        value={state.outdoor}
+        on.input={state.look_at(value)}
+      />
+    </label>
+    <SupplyField key={state.outdoor} outdoor={state.outdoor}/>
+  </div>
+}
+
+// It's tied to one degree, so that a number that's half typed can't land on another.
+view SupplyField(outdoor: Outdoor) {
+  live supply: Supply = state.shown_curve.supply_at(outdoor)
+
+  <div class="sending">
+    <label>
+      "Send"
+      <input
+        aria-label="Supply to send"
+        inputmode="numeric"
+        value={@supply}
+        on.change={state.set_supply(outdoor, value)}
+      />
+      "°C"
+    </label>
+    <button
+      class="small"
+      disabled={not state.shown_curve.can_remove(outdoor)}
+      on.click={state.set_curve(state.shown_curve.without_point(outdoor))}
+    >
+      "Remove point"
+    </button>
+  </div>
+}
+
+view Readings() {
+  live lowest = state.limits[state.outdoor - coldest].supply
+
+  <dl class="readings">
+    <div><dt>"Lowest workable"</dt><dd>{@lowest.map(it => words.celsius(it)) else "none"}</dd></div>
+    <div><dt>"Return"</dt><dd>{words.to_a_tenth(state.day.mixed.returning)}</dd></div>
+    <div><dt>"Flow"</dt><dd>"{words.cubic_meters(state.day.mixed.flow)} m³/h"</dd></div>
+    <div><dt>"Pipes lose"</dt><dd>"{state.day.lost_kw.to_fixed(1)} kW"</dd></div>
+  </dl>
+}

@@ -1,0 +1,41 @@
+import test_tabs { css }
+import ../helpers { drawn_curve, open_network }
+import ../rules/curve { Curve }
+
+with test_tabs
+
+test "the street shows each building and the mains at the chosen degree" {
+  tab = open_network()
+  tab.type("Outdoor temperature", "-20")
+
+  // They draw 1753 of 8600 liters and 1246 of 1500, and the pipes are 95 and 37.64 degrees warm.
+  expect tab.texts(css(".street .valve")) == ["valve 20%", "valve 83%"]
+  expect tab.texts(css(".street .indoor")) == ["20.0 °C", "20.0 °C"]
+  expect tab.texts(css(".readings dd")) == ["90 °C", "42.6 °C", "3.00 m³/h", "33.2 kW"]
+}
+
+test "a building that's short of heat says how cold it gets" {
+  tab = open_network(curve: Curve.straight(74, 50))
+  tab.type("Outdoor temperature", "-20")
+  expect tab.texts(css(".street .indoor")) == ["19.5 °C, cold", "13.9 °C, cold"]
+  expect tab.texts(css(".street .valve")) == ["valve 100%", "valve 100%"]
+}
+
+test "any degree's supply can be typed, and its point removed again" {
+  tab = open_network()
+  tab.type("Outdoor temperature", "3")
+  expect tab.value("Supply to send") == "67" and tab.is_disabled("Remove point")
+  tab.type("Supply to send", "55")
+  tab.press("enter")
+  expect drawn_curve(tab) == "-20,-100 3,-55 15,-50"
+  tab.click("Remove point")
+  expect drawn_curve(tab) == "-20,-100 15,-50"
+}
+
+test "a supply that the plant can't send is turned down" {
+  tab = open_network()
+  tab.type("Supply to send", each("121", "29", "70.5", "hot", ""))
+  tab.press("enter")
+  tab.focus("Outdoor temperature")
+  expect drawn_curve(tab) == "-20,-100 15,-50" and tab.value("Supply to send") == "80"
+}
