@@ -42,7 +42,17 @@ html, body { background: var(--paper) }
 .masthead h1 { font-size: 1.65rem; line-height: 1.15 }
 .masthead p { margin: 0; color: var(--muted-foreground) }
 
-main { display: grid; grid-template-columns: minmax(0, 1fr); gap: 0.75rem }
+main, .stage, .side { display: grid; grid-template-columns: minmax(0, 1fr); gap: 0.75rem }
+
+@media (44rem <= width < 66rem) {
+  .side { grid-template-columns: repeat(2, minmax(0, 1fr)) }
+}
+
+@media (width >= 66rem) {
+  main { grid-template-columns: minmax(0, 1fr) 22rem }
+  .stage { align-content: start }
+  .side { grid-template-rows: auto 1fr }
+}
 
 .panel {
   min-width: 0;

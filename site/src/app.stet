@@ -1,6 +1,7 @@
 // A page for finding how cool a district heating network can run.
-import ./views/commands { CurveButtons, HistoryButtons }
+import ./views/commands { CurveButtons, ExportButton, HistoryButtons }
 import ./views/chart { Chart }
+import ./views/losses { Losses }
 import ./views/street { Street }
 import ./views/verdict { Verdict }
 
@@ -13,14 +14,17 @@ view Page() {
           "Cooler water loses less heat on its way. Drag the curve down until someone gets cold."
         </p>
       </hgroup>
-      <div class="row"><HistoryButtons/></div>
+      <div class="row"><HistoryButtons/><ExportButton/></div>
     </header>
     <main>
-      <section class="panel curve-panel" aria-label="The curve">
-        <header><Verdict/><CurveButtons/></header>
-        <Chart/>
-      </section>
-      <Street/>
+      <div class="stage">
+        <section class="panel curve-panel" aria-label="The curve">
+          <header><Verdict/><CurveButtons/></header>
+          <Chart/>
+        </section>
+        <Street/>
+      </div>
+      <div class="side"><Losses/></div>
     </main>
   </div>
 }

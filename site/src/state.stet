@@ -2,6 +2,7 @@
 import storage
 import extra/undo
 import ./rules/acceptance
+import ./rules/building { Building }
 import ./rules/curve { Curve, Point }
 import ./rules/lowest
 import ./rules/network
@@ -34,6 +35,12 @@ pub live limits = lowest.limits(@buildings)
 pub live lowest_curve = lowest.curve_along(@limits)
 pub live degrees = network.run_winter(@buildings, @shown_curve, @pipes, @winter)
 pub live day = @degrees[@outdoor - coldest]
+pub live lowest_losses = @lowest_curve.map(it => losses(@buildings, it))
+
+// The megawatt-hours that this plan's pipes would lose in its winter.
+pub fn losses(heated: [Building], followed: Curve) -> F64 {
+  network.megawatt_hours_lost(network.run_winter(heated, followed, @pipes, @winter))
+}
 
 pub fn look_at(chosen: Outdoor) { @outdoor = chosen }
 

@@ -20,6 +20,7 @@ line.limit { stroke: var(--tint); stroke-width: 3 }
 rect.needed { fill: var(--tint); opacity: 0.3 }
 rect.spare { fill: var(--hot); opacity: 0.1 }
 rect.short { fill: var(--bad) }
+g.cold { --tint: var(--bad) }
 .unworkable rect.short { opacity: 0.45 }
 .unworkable line.limit { display: none }
 

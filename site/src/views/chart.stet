@@ -55,7 +55,11 @@ view Column(limit: Limit) {
   live sent = state.shown_curve.supply_at(limit.outdoor)
   live x = F64(limit.outdoor) - 0.46
 
-  <g data-tint={limit.set_by.map(tint)} class.unworkable={limit.supply is none}>
+  <g
+    data-tint={limit.set_by.map(tint)}
+    class.cold={@sent < @needed}
+    class.unworkable={limit.supply is none}
+  >
     <rect class="needed" x={@x} width="0.92" y={-@needed} height={@needed - scale.bottom}/>
     <rect
       class={if @sent < @needed { "short" } else { "spare" }}

@@ -1,6 +1,8 @@
 // The buttons and shortcuts that act on the whole curve or the whole plan.
+import browser
 import icons { Icon }
 import widgets/shortcuts { Command }
+import ../rules/acceptance
 import ../state
 
 type Shortcut = undo | redo | cancel
@@ -27,6 +29,22 @@ pub view HistoryButtons() {
   </button>
   <button class="ghost" disabled={not state.can_redo} on.click={state.redo_change()}>
     <Icon name={icons.redo_2}/>"Redo"
+  </button>
+}
+
+pub view ExportButton() {
+  fn download() {
+    text = acceptance.export_file(state.buildings, state.shown_curve) else return
+    Files.download(File([text], "heating-curve.csv"))
+  }
+
+  <button
+    class="primary"
+    disabled={not state.is_accepted}
+    title={if state.is_accepted { none } else { "Only an accepted curve can be exported." }}
+    on.click={download()}
+  >
+    <Icon name={icons.download}/>"Export curve"
   </button>
 }
 

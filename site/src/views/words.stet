@@ -19,6 +19,8 @@ pub fn cubic_meters(liters: Int) -> Text {
   "{hundredths / 100}.{(hundredths % 100).zero_pad(2)}"
 }
 
+pub fn energy(megawatt_hours: F64) -> Text { "{megawatt_hours.to_fixed(1)} MWh" }
+
 pub fn span(from: Outdoor, to: Outdoor) -> Text {
   if from == to { celsius(from) } else { "{signed(from)} to {celsius(to)}" }
 }
