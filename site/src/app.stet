@@ -1,7 +1,9 @@
 // A page for finding how cool a district heating network can run.
+import widgets/toasts
 import ./views/commands { CurveButtons, ExportButton, HistoryButtons }
 import ./views/chart { Chart }
 import ./views/losses { Losses }
+import ./views/ranking { Ranking }
 import ./views/street { Street }
 import ./views/verdict { Verdict }
 
@@ -24,7 +26,8 @@ view Page() {
         </section>
         <Street/>
       </div>
-      <div class="side"><Losses/></div>
+      <div class="side"><Losses/><Ranking/></div>
     </main>
+    <toasts.ToastList/>
   </div>
 }

@@ -26,6 +26,7 @@ g.cold { --tint: var(--bad) }
 
 polyline.supply { stroke: var(--hot); stroke-width: 3.5 }
 polyline.today { stroke: var(--muted-foreground); stroke-width: 1.5; stroke-dasharray: 2 5 }
+polyline.preview { stroke: var(--foreground); stroke-width: 2 }
 polyline.return { stroke: var(--cool); stroke-width: 2 }
 
 .legend {
@@ -44,6 +45,7 @@ polyline.return { stroke: var(--cool); stroke-width: 2 }
 .legend li { display: flex; align-items: center; gap: 0.4rem; margin: 0 }
 .legend li::before { content: ""; width: 1.1rem; border-top: 3px solid var(--hot) }
 .legend .today::before { border-top: 2px dotted }
+.legend .preview::before { border-top: 2px solid var(--foreground) }
 .legend .return::before { border-top: 2px solid var(--cool) }
 
 .legend .needed::before {

@@ -5,6 +5,7 @@ import ../rules/units { outdoors }
 import ../state
 import ./colors { tint }
 import ./plot { Plot }
+import ./ranking
 import ./scale
 import ./words
 
@@ -43,6 +44,9 @@ view Drawing() {
       <line class="grid" x1={scale.left} x2={scale.left + scale.width} y1={-water} y2={-water}/>
     }
     for limit in state.limits { <Column limit={limit}/> }
+    if ranking.previewed is some(upgrade) {
+      <polyline class="preview" points={steps_along(upgrade.limits)}/>
+    }
     <polyline class="today" points={line_through(state.today)}/>
     <polyline class="return" points={@returns.join(" ")}/>
     <polyline class="supply" points={line_through(state.shown_curve)}/>
@@ -76,12 +80,22 @@ fn line_through(curve: Curve) -> Text {
   curve.points.map(point => "{point.outdoor},{-point.supply}").join(" ")
 }
 
+fn steps_along(limits: [Limit]) -> Text {
+  steps = limits.map(limit => {
+    (x, y) = (F64(limit.outdoor), -(limit.supply else scale.top))
+    "{x - 0.5},{y} {x + 0.5},{y}"
+  })
+
+  steps.join(" ")
+}
+
 view Legend() {
   <ul class="legend">
     <li class="supply">"Your curve"</li>
     <li class="today">"Today’s curve"</li>
     <li class="needed">"Lowest workable"</li>
     <li class="return">"Return water"</li>
+    if ranking.previewed is not none { <li class="preview">"After the upgrade"</li> }
   </ul>
 }
 

@@ -21,6 +21,9 @@ pub fn cubic_meters(liters: Int) -> Text {
 
 pub fn energy(megawatt_hours: F64) -> Text { "{megawatt_hours.to_fixed(1)} MWh" }
 
+// A decimal without the zeros at its end.
+pub fn plain<D: Decimal>(number: D) -> Text { "{F64(number.units) / 10.0.powi(D.places)}" }
+
 pub fn span(from: Outdoor, to: Outdoor) -> Text {
   if from == to { celsius(from) } else { "{signed(from)} to {celsius(to)}" }
 }

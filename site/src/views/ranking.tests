@@ -1,0 +1,46 @@
+import test_tabs { css }
+import ../helpers { open_network }
+import ../rules/building { Building }
+import ../rules/examples { narrow_pipe, textbook }
+
+with test_tabs
+
+test "upgrades are ranked by how far they lower the curve, and not by the heat that they save" {
+  tab = open_network()
+  expect tab.texts(css(".ranking li div > *")) == [
+    "Narrow",
+    "3.25° lower on average, 5° at most",
+    "200 → 300 kW, saves 1.0 MWh",
+    "Textbook",
+    "0.03° lower on average, 1° at most",
+    "100 → 150 kW, saves 9.5 MWh",
+  ]
+  tab.type("Upgrade size", "20")
+  expect tab.texts(css(".drop"))[0].starts_with("1.72° lower")
+}
+
+test "pointing at an upgrade draws the curve that making it then gives" {
+  tab = open_network()
+  expect tab.count(css("polyline.preview")) == 0
+  tab.hover(css(".ranking strong", text: "Narrow"))
+  preview = tab.attribute(css("polyline.preview"), "points") else ""
+  expect preview.starts_with("-20.5,-85 -19.5,-85 -19.5,-84 ")
+  tab.click("Upgrade Narrow")
+  expect tab.attribute(css(".plot g:nth-of-type(1) .needed"), "y") == "-85"
+  tab.click("Undo")
+  expect tab.attribute(css(".plot g:nth-of-type(1) .needed"), "y") == "-90"
+}
+
+test "an upgrade that makes the coldest degree workable says so" {
+  tab = open_network(buildings: [Building { ..narrow_pipe, max_flow: 0.92 }])
+  expect tab.texts(css(".drop")) == ["Makes 1 more degree workable"]
+  expect tab.is_disabled("Drop to lowest")
+  tab.click("Upgrade Narrow")
+  expect not tab.is_disabled("Drop to lowest")
+}
+
+test "twins are offered no upgrade, and are told why" {
+  tab = open_network(buildings: [textbook, Building { ..textbook, id: 2 }])
+  expect tab.count(css(".ranking li")) == 0
+  expect tab.has_text(css(".ranking"), "shared by two buildings")
+}
