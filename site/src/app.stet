@@ -2,6 +2,7 @@
 import widgets/toasts
 import ./views/commands { CurveButtons, ExportButton, HistoryButtons }
 import ./views/chart { Chart }
+import ./views/buildings { Buildings }
 import ./views/losses { Losses }
 import ./views/ranking { Ranking }
 import ./views/street { Street }
@@ -27,6 +28,7 @@ view Page() {
         <Street/>
       </div>
       <div class="side"><Losses/><Ranking/></div>
+      <Buildings/>
     </main>
     <toasts.ToastList/>
   </div>

@@ -25,6 +25,7 @@ pub live buildings = @saved.value.buildings
 pub live pipes = @saved.value.pipes
 pub live winter = @saved.value.winter
 pub live today = @saved.value.today
+pub live next_id = @saved.value.next_id()
 pub live shown_curve = dragged(@saved.value.curve, @drag)
 pub live can_undo = @history.can_undo()
 pub live can_redo = @history.can_redo()

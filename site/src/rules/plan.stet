@@ -15,3 +15,16 @@ pub data Plan {
 } where Set.of(buildings.map(building => building.id)).size == buildings.size
 
 pub Plan is Json
+
+// An id that no building in the plan has.
+pub fn Plan.next_id(self) -> Int { (@buildings.map(building => building.id).max() else 0) + 1 }
+
+// Replaces the building that has this id, or adds it if there's none.
+pub fn Plan.put(edit self, building: Building) {
+  match @buildings.find_where(other => other.id == building.id) {
+    some(at) => @buildings[at] = building
+    none => @buildings.push(building)
+  }
+}
+
+pub fn Plan.remove(edit self, id: Int) { @buildings.retain(building => building.id != id) }

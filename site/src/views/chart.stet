@@ -60,7 +60,7 @@ view Column(limit: Limit) {
   live x = F64(limit.outdoor) - 0.46
 
   <g
-    data-tint={limit.set_by.map(tint)}
+    data-tint={limit.set_by.map(it => tint(it.id))}
     class.cold={@sent < @needed}
     class.unworkable={limit.supply is none}
   >
@@ -103,7 +103,7 @@ view LimitStrip() {
   <ol class="limit-strip">
     for stretch in lowest.stretches(state.limits) {
       <li
-        data-tint={tint(stretch.building)}
+        data-tint={tint(stretch.building.id)}
         style.left="{scale.percent_across(stretch.from) - 50.0 / scale.width}%"
         style.width="{F64(stretch.to - stretch.from + 1) / scale.width * 100.0}%"
         title="{stretch.building.name}, {words.span(stretch.from, stretch.to)}"

@@ -1,4 +1,2 @@
-import ../rules/building { Building }
-
 // Each building keeps one color wherever it's shown. The style sheet turns this into `--tint`.
-pub fn tint(building: Building) -> Int { building.id.floor_mod(8) }
+pub fn tint(building_id: Int) -> Int { building_id.floor_mod(8) }

@@ -11,7 +11,7 @@ const storey = 11
 pub view House(building: Building, running: Running, share: F64) {
   live opening = heat.valve_percent(building, running)
 
-  <li data-tint={tint(building)} class.cold={not running.is_warm}>
+  <li data-tint={tint(building.id)} class.cold={not running.is_warm}>
     <Facade storeys={(share * 5.0).ceil().to_int_clamped(1, 5)} style={building.id.floor_mod(3)}/>
     <div class="plate">
       <strong title={building.name}>{building.name}</strong>

@@ -48,7 +48,7 @@ view Row(upgrade: Upgrade) {
   live saving = heat_saved(upgrade)
 
   <li
-    data-tint={tint(upgrade.before)}
+    data-tint={tint(upgrade.before.id)}
     on.pointerenter={@pointed_at = upgrade.id}
     on.pointerleave={@pointed_at = none}
     on.focusin={@pointed_at = upgrade.id}

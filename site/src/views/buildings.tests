@@ -1,0 +1,100 @@
+import test_tabs { BrowserTab, css, open_tab }
+import ../helpers { open_network, verdict }
+
+with test_tabs
+
+fn cells(tab: BrowserTab, column: Int) -> List<Text> {
+  tab.texts(css(".buildings tbody tr > :nth-child({column})"))
+}
+
+fn fill_in(tab: BrowserTab, entries: [Str]) {
+  for i, entry in entries {
+    tab.type(css("dialog label:nth-of-type({i + 1}) input"), entry)
+  }
+}
+
+test "the table has what was entered, and what was solved at the chosen degree" {
+  tab = open_network()
+  tab.type("Outdoor temperature", "-20")
+  expect [2, 3, 4, 5, 6, 7, 8].map(column => cells(tab, column)) == [
+    ["100 kW", "100 kW"],
+    ["100 kW", "200 kW"],
+    ["8.6 m³/h", "1.5 m³/h"],
+    ["20 °C", "20 °C"],
+    ["75.0 °C", "89.9 °C"],
+    ["1.75 m³/h", "1.25 m³/h"],
+    ["50.9 °C", "30.9 °C"],
+  ]
+}
+
+test "a building that's added is checked at once, and is kept" {
+  tab = open_network()
+  tab.click("Add a building")
+  fill_in(tab, ["  Villa ", "12.5", "12", "0.05", "21"])
+  tab.click("Save")
+  expect verdict(tab)[1].starts_with("Too cool for Villa at −20 to ")
+  tab.reload()
+  expect cells(tab, 2) == ["100 kW", "100 kW", "12.5 kW"]
+  expect cells(tab, 6)[2] == "over 120 °C"
+}
+
+test "an edit changes one building, and a canceled one changes none" {
+  tab = open_network()
+  tab.click("Edit Textbook")
+  fill_in(tab, ["Oops", "1"])
+  tab.click("Cancel")
+  tab.click("Edit Narrow")
+  fill_in(tab, ["Wide", "80"])
+  tab.click("Save")
+  expect cells(tab, 1) == ["Textbook", "Wide"]
+  expect cells(tab, 2) == ["100 kW", "80 kW"] and cells(tab, 3) == ["100 kW", "200 kW"]
+}
+
+test "a form with a blank or impossible entry stays open and saves nothing" {
+  tab = open_network()
+  tab.click("Edit Narrow")
+  mistakes: List<List<Str>> = [
+    ["  "],
+    ["A", ""],
+    ["A", "0"],
+    ["A", "5", "lots"],
+    ["A", "5", "5", "-1"],
+    ["A", "5", "5", "1", "40"],
+  ]
+  for entries in mistakes {
+    fill_in(tab, entries)
+    tab.click("Save")
+    expect tab.is_visible("Edit building")
+  }
+
+  tab.click("Cancel")
+  expect tab.is_disabled("Undo")
+}
+
+test "a double click on Remove takes one building, and Undo brings it back" {
+  tab = open_network()
+  tab.double_click("Remove Textbook")
+  expect cells(tab, 1) == ["Narrow"]
+  tab.click("Undo")
+  expect cells(tab, 1) == ["Textbook", "Narrow"]
+}
+
+test "with no buildings, each part of the page says so" {
+  tab = open_network(buildings: [])
+  expect verdict(tab) == ["Nothing to check", "Add a building to begin."]
+  expect tab.is_visible("There are no buildings yet.")
+  expect tab.is_visible("There are no radiators to upgrade yet.")
+  expect tab.is_visible("Losses are totaled once there’s a building to heat.")
+}
+
+test "two tabs that each add a building keep both" {
+  first = open_network(buildings: [])
+  second = open_tab("/")
+  first.click("Add a building")
+  second.click("Add a building")
+  fill_in(first, ["One", "10", "10", "1"])
+  fill_in(second, ["Two", "10", "10", "1"])
+  second.click("Save")
+  first.click("Save")
+  expect cells(second, 1) == ["Two", "One"]
+}
