@@ -9,6 +9,7 @@ import ../rules/units { Outdoor, Supply, max_supply, min_supply }
 import ../state
 import ./building_form { BuildingForm }
 import ./colors { tint }
+import ./sheet_buttons { SheetButtons }
 import ./words
 
 // The solved values are numbers here, so that their columns sort.
@@ -59,6 +60,7 @@ pub view Buildings() {
         </p>
       </hgroup>
       <div class="row">
+        <SheetButtons/>
         <button on.click={@form = :adding}><Icon name={icons.plus}/>"Add a building"</button>
       </div>
     </header>

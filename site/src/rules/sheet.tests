@@ -1,0 +1,16 @@
+import ./examples { narrow_pipe, textbook }
+
+test "what's written reads back, whatever a building is called" {
+  name = each("Plain", "Smith, \"J\"", "=SUM(A1)", "007", "Åby; skola")
+  buildings = [Building { ..textbook, name, room: 23 }, narrow_pipe]
+  expect read(write(buildings)) == buildings[..]
+}
+
+test "a file with semicolons and decimal commas is read, and may leave out the room" {
+  expect read("name;demand_kw;radiators_kw;max_flow_m3h\nTextbook;100;100;8,6\n") == [textbook]
+}
+
+test "one impossible cell fails the file" {
+  text = "name,demand_kw,radiators_kw,max_flow_m3h\nA,100,100,8.6\nB,100,100,0\n"
+  expect read(text) fails csv.RecordError { line: 3, column: "max_flow_m3h", .. }
+}

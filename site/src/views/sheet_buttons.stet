@@ -1,0 +1,43 @@
+// Moves the list of buildings to and from a spreadsheet.
+import browser
+import icons { Icon }
+import uploads
+import widgets/toasts
+import ../rules/sheet
+import ../state
+
+pub view SheetButtons() {
+  <uploads.FileButton
+    class="ghost"
+    accept=".csv,text/csv"
+    multiple={false}
+    on.files={for file in value { open(file) }}
+  >
+    <Icon name={icons.upload}/>"Open CSV"
+  </uploads.FileButton>
+  <button
+    class="ghost"
+    on.click={Files.download(File([sheet.write(state.buildings)], "buildings.csv"))}
+  >
+    <Icon name={icons.download}/>"Save CSV"
+  </button>
+}
+
+action open(file: File) {
+  queue if running
+
+  text = await Files.read_text(file) else return refuse("It isn’t UTF-8 text.")
+  buildings = sheet.read(text) catch problem {
+    return refuse("{problem}. Save CSV shows the columns that it needs.")
+  }
+
+  if buildings.is_empty() { return refuse("It has no buildings in it.") }
+  state.change(it => it.buildings = buildings)
+  toasts.show(
+    "Opened {buildings.size.with_noun("building", "buildings")}. Undo brings back the old list."
+  )
+}
+
+fn refuse(reason: Str) {
+  toasts.show("That file wasn’t opened. {reason}", kind: :error, duration: 20s)
+}

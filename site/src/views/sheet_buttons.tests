@@ -1,0 +1,37 @@
+import test_tabs { BrowserTab, css }
+import ../helpers { open_network }
+
+with test_tabs
+
+const header = "name,demand_kw,radiators_kw,max_flow_m3h,room_c"
+
+fn open_file(tab: BrowserTab, text: Str) {
+  tab.add_file("list.csv", "text/csv", text.bytes)
+  tab.type(css("input[type=file]"), "list.csv")
+}
+
+test "a file takes the place of the buildings, until it's undone" {
+  tab = open_network()
+  open_file(tab, "{header}\nDepot,50,60,2,18\n")
+  expect tab.texts(css(".buildings .name")) == ["Depot"]
+  tab.click("Undo")
+  expect tab.texts(css(".buildings .name")) == ["Textbook", "Narrow"]
+}
+
+test "a file that's wrong or empty changes nothing, and says why" {
+  (text, reason) = each(
+    ("{header}\nDepot,50,60,2,18\nShed,0,60,2,18\n", "line 3"),
+    ("{header}\n", "no buildings"),
+    ("outdoor_c,supply_c\n-20,90\n", "name"),
+  )
+  tab = open_network()
+  open_file(tab, text)
+  expect tab.has_text(css(".toast"), reason) and tab.is_disabled("Undo")
+}
+
+test "the saved file lists every building" {
+  tab = open_network()
+  tab.click("Save CSV")
+  expect tab.downloads()[0].body.utf8()
+    == "\u{feff}{header}\r\nTextbook,100.0,100.0,8.60,20\r\nNarrow,100.0,200.0,1.50,20\r\n"
+}
