@@ -1,9 +1,11 @@
 // A page for finding how cool a district heating network can run.
 import widgets/toasts
+import ./state
 import ./views/commands { CurveButtons, ExportButton, HistoryButtons }
 import ./views/chart { Chart }
 import ./views/buildings { Buildings }
 import ./views/losses { Losses }
+import ./views/method { Method }
 import ./views/ranking { Ranking }
 import ./views/street { Street }
 import ./views/verdict { Verdict }
@@ -19,6 +21,11 @@ view Page() {
       </hgroup>
       <div class="row"><HistoryButtons/><ExportButton/></div>
     </header>
+    if state.is_save_unreadable {
+      <p class="alert warning" role="alert">
+        "The plan that was saved here couldn’t be read, so this is the sample."
+      </p>
+    }
     <main>
       <div class="stage">
         <section class="panel curve-panel" aria-label="The curve">
@@ -29,6 +36,7 @@ view Page() {
       </div>
       <div class="side"><Losses/><Ranking/></div>
       <Buildings/>
+      <Method/>
     </main>
     <toasts.ToastList/>
   </div>

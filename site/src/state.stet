@@ -1,6 +1,7 @@
 // The plan that's being worked on, and all that follows from it.
 import storage
 import extra/undo
+import widgets/toasts
 import ./rules/acceptance
 import ./rules/building { Building }
 import ./rules/curve { Curve, Point }
@@ -27,6 +28,7 @@ pub live winter = @saved.value.winter
 pub live today = @saved.value.today
 pub live next_id = @saved.value.next_id()
 pub live shown_curve = dragged(@saved.value.curve, @drag)
+pub live is_save_unreadable = @saved.is_unreadable
 pub live can_undo = @history.can_undo()
 pub live can_redo = @history.can_redo()
 
@@ -45,11 +47,13 @@ pub fn losses(heated: [Building], followed: Curve) -> F64 {
 
 pub fn look_at(chosen: Outdoor) { @outdoor = chosen }
 
-// Makes a change as one step that can be undone.
-pub fn change(make_change: fn(edit Plan)) {
+// Makes a change as one step that can be undone, and returns whether it made any difference.
+pub fn change(make_change: fn(edit Plan)) -> ignorable Bool {
   var changed = copy @saved.value
   @history.change(edit changed, make_change)
+  is_different = changed != @saved.value
   save(changed)
+  is_different
 }
 
 pub fn set_curve(next: Curve) { change(it => it.curve = next) }
@@ -68,6 +72,19 @@ pub fn undo_change() {
 pub fn redo_change() {
   var later = copy @saved.value
   if @history.redo(edit later) { save(later) }
+}
+
+// Announces the change that was just made, with a button that undoes it if it's still the latest.
+pub action offer_undo(message: Text) {
+  overlap if running
+
+  announced = copy @saved.value
+  if not await toasts.show_with_button(message, "Take it back") { return }
+  if @saved.value == announced {
+    undo_change()
+  } else {
+    toasts.show("The plan has changed since then. Use Undo to step back.")
+  }
 }
 
 pub fn begin_drag(at: Outdoor) {

@@ -2,7 +2,6 @@
 import fields
 import icons { Icon }
 import extra/data_table { column }
-import widgets/toasts
 import ../rules/building { Building, CubicMetersAnHour, Kilowatts }
 import ../rules/heat
 import ../rules/units { Outdoor, Supply, max_supply, min_supply }
@@ -108,7 +107,7 @@ view Actions(id: Int, name: Str) {
 
   fn remove() {
     state.change(it => it.remove(id))
-    toasts.show("Removed {name}. Undo brings it back.")
+    state.offer_undo("Removed {name}.")
   }
 
   <span class="actions">

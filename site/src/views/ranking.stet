@@ -1,5 +1,4 @@
 // The radiator upgrades, best first. Pointing at one draws its curve on the chart.
-import widgets/toasts
 import ../rules/lowest
 import ../rules/units { outdoors }
 import ../rules/upgrades { Percent, Upgrade }
@@ -62,7 +61,12 @@ view Row(upgrade: Upgrade) {
         if @saving is some(saved) { ", saves {words.energy(saved)}" }
       </small>
     </div>
-    <button class="small" aria-label="Upgrade {upgrade.before.name}" on.click={apply(upgrade)}>
+    // The second click of a double click would land on whichever upgrade is then in this place.
+    <button
+      class="small"
+      aria-label="Upgrade {upgrade.before.name}"
+      on.click={if event.click_count < 2 { apply(upgrade) }}
+    >
       "Upgrade"
     </button>
   </li>
@@ -71,7 +75,7 @@ view Row(upgrade: Upgrade) {
 fn apply(upgrade: Upgrade) {
   @pointed_at = none
   state.change(it => it.buildings = upgrade.applied_to(it.buildings))
-  toasts.show(
+  state.offer_undo(
     "{upgrade.after.name} now has {words.plain(upgrade.after.radiators)} kW of radiators."
   )
 }

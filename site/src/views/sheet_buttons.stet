@@ -32,10 +32,13 @@ action open(file: File) {
   }
 
   if buildings.is_empty() { return refuse("It has no buildings in it.") }
-  state.change(it => it.buildings = buildings)
-  toasts.show(
-    "Opened {buildings.size.with_noun("building", "buildings")}. Undo brings back the old list."
-  )
+  if state.change(it => it.buildings = buildings) {
+    state.offer_undo(
+      "Opened {buildings.size.with_noun("building", "buildings")} in place of the old list."
+    )
+  } else {
+    toasts.show("That file has the buildings that are already here.")
+  }
 }
 
 fn refuse(reason: Str) {

@@ -1,0 +1,68 @@
+// The pipes' settings, and an account of how the figures are worked out.
+import ../rules/network { Leakage, Meters, ground_temperature }
+import ../rules/sample
+import ../state
+
+pub view Method() {
+  <section class="panel method">
+    <PipeSettings/>
+    <div>
+      <h2>"Working the curve"</h2>
+      <p>
+        "Drag a point, or drag the line to add one. With a point selected, the arrow keys move it and Delete removes it. Press anywhere else on the chart to see the street on that day."
+      </p>
+      <p>
+        "The curve is checked and exported at every whole degree from −20 to 15 °C. Between your points, the supply is rounded down to a whole degree before it’s checked."
+      </p>
+    </div>
+    <div>
+      <h2>"How it’s worked out"</h2>
+      <p>
+        "A building’s demand falls in a straight line as it gets milder. Radiators give heat by the 4/3 power of how much warmer they are than the room, and each valve opens just as far as it has to."
+      </p>
+      <p>
+        "Every building gets water as hot as it left the plant. Hot tap water, heat exchangers, wind and pumping aren’t counted, so leave a margin for them."
+      </p>
+    </div>
+  </section>
+}
+
+view PipeSettings() {
+  live route: Meters = state.pipes.route
+  live leakage: Leakage = state.pipes.leakage
+
+  <div class="pipes">
+    <h2>"Pipes"</h2>
+    <label>
+      "Route length, m"
+      <input
+        inputmode="numeric"
+        value={@route}
+        on.change={state.change(it => it.pipes.route = value)}
+      />
+    </label>
+    <label>
+      "Loss from each pipe, W/m·K"
+      <input
+        inputmode="decimal"
+        value={@leakage}
+        on.change={state.change(it => it.pipes.leakage = value)}
+      />
+    </label>
+    <small class="muted">
+      "A supply pipe and a return pipe, in ground at {ground_temperature} °C."
+    </small>
+    <div class="row">
+      <button class="small" on.click={remove_all()}>"Remove all buildings"</button>
+      <button class="small" on.click={load_sample()}>"Load the sample"</button>
+    </div>
+  </div>
+}
+
+fn remove_all() {
+  if state.change(it => it.buildings.clear()) { state.offer_undo("Removed all the buildings.") }
+}
+
+fn load_sample() {
+  if state.change(it => it = sample.district) { state.offer_undo("Loaded the sample district.") }
+}
