@@ -50,23 +50,25 @@ test "an edit changes one building, and a canceled one changes none" {
   expect cells(tab, 2) == ["100 kW", "80 kW"] and cells(tab, 3) == ["100 kW", "200 kW"]
 }
 
-test "a form with a blank or impossible entry stays open and saves nothing" {
+test "a form with a blank or impossible entry says what's wrong, and saves nothing" {
+  mistakes: List<(List<Str>, Str)> = [
+    (["  "], "Give it a short name."),
+    (["A", "0"], "Give a demand from 1 to 5000 kW."),
+    (["A", "5", "0.5"], "Give a size from 1 to 20000 kW."),
+    (["A", "5", "5", "-1"], "Give a flow from 0.01 to 500 m³/h."),
+    (["A", "5", "5", "1", "40"], "Give a whole number from 16 to 25."),
+  ]
   tab = open_network()
   tab.click("Edit Narrow")
-  mistakes: List<List<Str>> = [
-    ["  "],
-    ["A", ""],
-    ["A", "0"],
-    ["A", "5", "lots"],
-    ["A", "5", "5", "-1"],
-    ["A", "5", "5", "1", "40"],
-  ]
-  for entries in mistakes {
+  for (entries, message) in mistakes {
     fill_in(tab, entries)
     tab.click("Save")
-    expect tab.is_visible("Edit building")
+    expect tab.texts(css(".field-error")) == [message]
   }
 
+  fill_in(tab, ["A", "", "lots", "1", "20"])
+  tab.click("Save")
+  expect tab.count(css(".field-error")) == 2
   tab.click("Cancel")
   expect tab.is_disabled("Undo")
 }
