@@ -1,5 +1,7 @@
 import test_tabs { css, open_tab }
-import ./helpers { verdict }
+import ./helpers { open_network, verdict }
+import ./rules/building { Building, Kilowatts }
+import ./rules/examples { textbook }
 
 with test_tabs
 
@@ -15,4 +17,33 @@ test "a saved plan that can't be read gives way to the sample, with a warning" {
   tab.store(:local, "heating-plan", `{"buildings":[]}`)
   tab.reload()
   expect tab.has_text(css(".alert"), "couldn’t be read") and verdict(tab)[0] == "Accepted"
+}
+
+test "the page fits a phone" {
+  tab = open_tab("/")
+  tab.resize(360, 740)
+  expect not tab.overflows_horizontally(css("html"))
+}
+
+test "a random session breaks nothing" {
+  set_time_limit(120s)
+  open_tab("/").run_random_steps(60)
+}
+
+test "a district of 200 buildings is checked and ranked" {
+  set_time_limit(120s)
+  buildings = List.filled_by(200, id => Building {
+    ..textbook,
+    id,
+    name: "House {id}",
+    radiators: Kilowatts.units(1000 + (id + 77) % 200 * 10),
+  })
+
+  tab = open_network(buildings: buildings)
+  expect tab.texts(css(".limit-strip li")) == ["House 123"]
+  tab.press_in("Supply at −20 °C", "down")
+  expect verdict(tab)[0] == "Accepted"
+  tab.type("Outdoor temperature", "-20")
+  expect tab.count(css(".street li")) == 200
+  tab.press_in("Supply at −20 °C", "down")
 }

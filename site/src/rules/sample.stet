@@ -5,8 +5,8 @@ import ./curve { Curve, Point }
 import ./network { Pipes }
 import ./plan { Plan }
 
-const as_run = Curve.straight(113, 70)
-  .with_point(Point { outdoor: -13, supply: 104 })
+const as_run = Curve.straight(115, 70)
+  .with_point(Point { outdoor: -13, supply: 105 })
   .with_point(Point { outdoor: -6, supply: 93 })
   .with_point(Point { outdoor: 1, supply: 82 })
   .with_point(Point { outdoor: 8, supply: 74 })
@@ -14,7 +14,7 @@ const as_run = Curve.straight(113, 70)
 pub const district = Plan {
   buildings: [
     building(1, "Library", 150, 185, 5),
-    building(2, "Old School", 420, 720, 5.3),
+    building(2, "Old School", 420, 560, 5.2, room: 18),
     building(3, "Birch Tower", 880, 1250, 21, room: 21),
     building(4, "Mill Flats", 610, 510, 15),
     building(5, "Town Hall", 300, 330, 7.5),

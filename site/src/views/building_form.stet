@@ -2,20 +2,29 @@
 import widgets/dialog { Dialog }
 import ../rules/building { Building, Demand, Flow, Name, Rating, Room }
 import ../state
-import ./words
 
 // `existing` is none for a new building.
 pub view BuildingForm(existing: Building?, on.close) {
   // This is only reached once every field fits its type. Until then, each shows its type's message.
   fn save(name: Name, demand: Demand, radiators: Rating, max_flow: Flow, room: Room) {
     id = existing?.id else state.next_id
-    state.change(it => it.put(Building { id, name: name.trim(), demand, radiators, max_flow, room }))
+    state.change(it => it.put(Building {
+      id,
+      name: name.trim(),
+      demand,
+      radiators,
+      max_flow,
+      room,
+    }))
+
     on.close()
   }
 
   <Dialog aria-labelledby="form-title" on.close={on.close()}>
     <form on.submit={save(form)}>
-      <h2 id="form-title">if existing is none { "Add a building" } else { "Edit building" }</h2>
+      <h2 id="form-title">
+        if existing is none { "Add a building" } else { "Edit building" }
+      </h2>
       <label>"Name" <input name="name" required autofocus value={existing?.name else ""}/></label>
       <label>
         "Heat demand, kW"

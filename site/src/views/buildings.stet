@@ -32,6 +32,9 @@ type Form = closed | adding | editing(Building)
 // A building that no supply can heat sorts above all the others.
 const out_of_reach = max_supply * 100 + 1
 
+// A list that's no longer than this fits on any size of page, so it needs no footer.
+const short_list = 10
+
 const columns = [
   column("name", "Building"),
   column("demand", "Demand", numeric: true),
@@ -48,7 +51,7 @@ var form = Form.closed
 
 pub view Buildings() {
   live rows = state.buildings.map(building => solved(building, state.outdoor, state.day.supply))
-  live table = data_table.table(@rows, row => "{row.id}", columns, is_paged: false)
+  live table = data_table.table(@rows, row => "{row.id}", columns)
 
   <section class="panel buildings" aria-labelledby="buildings-title">
     <header>
@@ -63,14 +66,10 @@ pub view Buildings() {
         <button on.click={@form = :adding}><Icon name={icons.plus}/>"Add a building"</button>
       </div>
     </header>
-    <data_table.Table
-      table={@table}
-      label="Buildings"
-      empty="There are no buildings yet."
-      style.max-height="80vh"
-    >
+    <data_table.Table table={@table} label="Buildings" empty="There are no buildings yet.">
       view cell(row, field) { <Cell row={row} field={field}/> }
     </data_table.Table>
+    if @rows.size > short_list { <data_table.Footer table={@table}/> }
     match @form {
       :closed => {}
       :adding => <BuildingForm key="new" existing={none} on.close={@form = :closed}/>

@@ -89,7 +89,7 @@ test "the keys move a point and remove it, but the ends stay" {
   for key in ["down", "down", "pageup"] { tab.press_in("Supply at −13 °C", key) }
   tab.press_in("Supply at 1 °C", "delete")
   tab.press_in("Supply at 15 °C", "delete")
-  expect drawn_curve(tab) == "-20,-113 -13,-107 -6,-93 8,-74 15,-70"
+  expect drawn_curve(tab) == "-20,-115 -13,-108 -6,-93 8,-74 15,-70"
 }
 
 test "the lowest curve is accepted, and a degree below it fails everywhere" {

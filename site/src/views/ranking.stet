@@ -37,7 +37,7 @@ pub view Ranking() {
       } else if @ranked.is_empty() {
         "No one upgrade of this size lowers the curve. The limit may be a building’s flow, or be shared by two buildings."
       } else if @others > 0 {
-        "Upgrading any other building alone wouldn’t lower the curve."
+        "No other building’s upgrade would lower the curve. Savings compare the lowest curves, and count the cooler return."
       }
     </p>
   </section>
