@@ -32,7 +32,7 @@ test "a building that's added is checked at once, and is kept" {
   tab.click("Add a building")
   fill_in(tab, ["  Villa ", "12.5", "12", "0.05", "21"])
   tab.click("Save")
-  expect verdict(tab)[1].starts_with("Too cool for Villa at −20 to ")
+  expect verdict(tab) == ["No curve can work", "Even 120 °C is too cool for Villa at −20 to 3 °C."]
   tab.reload()
   expect cells(tab, 2) == ["100 kW", "100 kW", "12.5 kW"]
   expect cells(tab, 6)[2] == "over 120 °C"

@@ -1,6 +1,7 @@
 // Says whether the curve is accepted, and if not, who goes cold and when.
 import icons { Icon }
 import ../rules/heat
+import ../rules/units { coldest, max_supply }
 import ../state
 import ./words
 
@@ -8,6 +9,13 @@ live cold_names = state.buildings
   .filter(building => state.short_degrees.any(outdoor => {
     not heat.stays_warm(building, outdoor, state.shown_curve.supply_at(outdoor) * 100)
   }))
+  .map(building => building.name)
+
+live unworkable = state.limits.filter(limit => limit.supply is none).map(limit => limit.outdoor)
+
+// The coldest degree is the hardest for every building.
+live out_of_reach_names = state.buildings
+  .filter(building => not heat.stays_warm(building, coldest, max_supply * 100))
   .map(building => building.name)
 
 pub view Verdict() {
@@ -19,6 +27,13 @@ pub view Verdict() {
       <p>
         <strong>"Accepted"</strong>
         <span>"Every building stays warm at all 36 outdoor degrees."</span>
+      </p>
+    } else if not @unworkable.is_empty() {
+      <p>
+        <strong>"No curve can work"</strong>
+        <span>
+          "Even {max_supply} °C is too cool for {words.listed(@out_of_reach_names)} at {words.spans(@unworkable)}."
+        </span>
       </p>
     } else {
       <p>
