@@ -11,6 +11,6 @@ hgroup p { margin: 0; color: var(--muted-foreground); font-size: 0.88rem }
   background: var(--tint);
 }
 
-.buildings { --background: var(--panel) }
+.buildings :global(:is(table, thead, tr, th, td)) { background: var(--panel) }
 .actions { display: inline-flex; gap: 0.2rem }
 .buildings :global(td.solved) { color: var(--cool) }

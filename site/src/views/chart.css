@@ -1,6 +1,6 @@
 .chart {
   display: grid;
-  grid-template-columns: 2.9rem minmax(0, 1fr);
+  grid-template-columns: 3.1rem minmax(0, 1fr);
   gap: 0.2rem 0.4rem;
   color: var(--muted-foreground);
   font-size: 0.78rem;
@@ -9,7 +9,7 @@
 
 .water-axis, .outdoor-axis, .limit-strip { position: relative }
 .water-axis span { position: absolute; right: 0; translate: 0 -50% }
-.outdoor-axis { grid-column: 2; height: 1.2rem }
+.outdoor-axis { height: 1.2rem }
 .outdoor-axis span { position: absolute; translate: -50% 0 }
 
 svg { display: block; width: 100%; height: 100% }
@@ -19,9 +19,9 @@ line.grid { stroke: var(--border) }
 line.limit { stroke: var(--tint); stroke-width: 3 }
 rect.needed { fill: var(--tint); opacity: 0.3 }
 rect.spare { fill: var(--hot); opacity: 0.1 }
-rect.short { fill: var(--bad) }
+rect.short { fill: var(--bad); opacity: 0.7 }
 g.cold { --tint: var(--bad) }
-.unworkable rect.short { opacity: 0.45 }
+.unworkable rect.short { opacity: 0.35 }
 .unworkable line.limit { display: none }
 
 polyline.supply { stroke: var(--hot); stroke-width: 3.5 }
@@ -76,6 +76,6 @@ polyline.return { stroke: var(--cool); stroke-width: 2 }
 .hours-strip span { flex: 1; min-height: 1px; border-radius: 2px 2px 0 0; background: var(--tint); opacity: 0.45 }
 
 @media (width < 40rem) {
-  .chart { grid-template-columns: 2.3rem minmax(0, 1fr) }
+  .chart { grid-template-columns: 2.7rem minmax(0, 1fr) }
   .legend { grid-template-columns: auto; font-size: 0.7rem }
 }

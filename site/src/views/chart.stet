@@ -19,6 +19,7 @@ pub view Chart() {
       }
     </div>
     <Plot><Drawing/><Legend/></Plot>
+    <span class="strip-name">"Outdoors"</span>
     <div class="outdoor-axis" aria-hidden="true">
       for outdoor in outdoors if outdoor % 5 == 0 {
         <span style.left="{scale.percent_across(outdoor)}%">"{words.signed(outdoor)}°"</span>
@@ -48,7 +49,7 @@ view Drawing() {
       <polyline class="preview" points={steps_along(upgrade.limits)}/>
     }
     <polyline class="today" points={line_through(state.today)}/>
-    <polyline class="return" points={@returns.join(" ")}/>
+    if not state.buildings.is_empty() { <polyline class="return" points={@returns.join(" ")}/> }
     <polyline class="supply" points={line_through(state.shown_curve)}/>
   </svg>
 }
@@ -91,7 +92,7 @@ fn steps_along(limits: [Limit]) -> Text {
 
 view Legend() {
   <ul class="legend">
-    <li class="supply">"Your curve"</li>
+    <li class="supply">"Your supply curve"</li>
     <li class="today">"Today’s curve"</li>
     <li class="needed">"Lowest workable"</li>
     <li class="return">"Return water"</li>

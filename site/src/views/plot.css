@@ -38,9 +38,12 @@
   position: absolute;
   bottom: calc(100% + 0.2rem);
   left: 50%;
+  padding-inline: 0.2rem;
+  border-radius: 4px;
+  background: color-mix(in srgb, var(--panel) 85%, transparent);
   color: var(--foreground);
   font-weight: 650;
-  text-shadow: 0 0 3px var(--panel), 0 0 3px var(--panel);
+  line-height: 1.3;
   translate: -40% 0;
   pointer-events: none;
 }

@@ -48,6 +48,8 @@ output { font-weight: 700 }
 
 ul { display: flex; overflow-x: auto; min-height: 2rem; margin: 0; padding: 0; list-style: none }
 
+p { margin: 0; padding: 2rem 1rem 4rem; text-align: center }
+
 .readings {
   display: flex;
   flex-wrap: wrap;

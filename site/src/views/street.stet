@@ -20,7 +20,11 @@ pub view Street() {
         />
       }
     </ul>
-    if not state.buildings.is_empty() { <Readings/> }
+    if state.buildings.is_empty() {
+      <p>"The street is empty. Add a building below."</p>
+    } else {
+      <Readings/>
+    }
   </section>
 }
 
