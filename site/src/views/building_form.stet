@@ -5,6 +5,8 @@ import ../state
 
 // `existing` is none for a new building.
 pub view BuildingForm(existing: Building?, on.close) {
+  live is_outdated = existing is some(opened) and not state.buildings.has(opened)
+
   // This is only reached once every field fits its type. Until then, each shows its type's message.
   fn save(name: Name, demand: Demand, radiators: Rating, max_flow: Flow, room: Room) {
     id = existing?.id else state.next_id
@@ -21,6 +23,7 @@ pub view BuildingForm(existing: Building?, on.close) {
   }
 
   <Dialog aria-labelledby="form-title" on.close={on.close()}>
+    // allow(unchecked-edit): It can't be sent once the building has changed underneath it.
     <form on.submit={save(form)}>
       <h2 id="form-title">
         if existing is none { "Add a building" } else { "Edit building" }
@@ -45,9 +48,14 @@ pub view BuildingForm(existing: Building?, on.close) {
         "Kept at, °C"
         <input name="room" required inputmode="numeric" value={existing?.room else 20}/>
       </label>
+      if @is_outdated {
+        <p class="alert warning" role="alert">
+          "Another tab has changed this building. Cancel, and open it again."
+        </p>
+      }
       <footer>
         <button type="button" on.click={on.close()}>"Cancel"</button>
-        <button class="primary">"Save"</button>
+        <button class="primary" disabled={@is_outdated}>"Save"</button>
       </footer>
     </form>
   </Dialog>

@@ -100,3 +100,12 @@ test "two tabs that each add a building keep both" {
   first.click("Save")
   expect cells(second, 1) == ["Two", "One"]
 }
+
+test "a form can't save over what another tab has done to its building" {
+  first = open_network()
+  first.click("Edit Narrow")
+  expect not first.is_disabled("Save")
+  open_tab("/").click("Upgrade Narrow")
+  expect first.is_disabled("Save")
+  expect first.has_text(css("dialog"), "Another tab has changed this building.")
+}

@@ -77,5 +77,6 @@ polyline.return { stroke: var(--cool); stroke-width: 2 }
 
 @media (width < 40rem) {
   .chart { grid-template-columns: 2.7rem minmax(0, 1fr) }
+  .axis-name { visibility: hidden }
   .legend { grid-template-columns: auto; font-size: 0.7rem }
 }

@@ -19,7 +19,7 @@ pub view Chart() {
       }
     </div>
     <Plot><Drawing/><Legend/></Plot>
-    <span class="strip-name">"Outdoors"</span>
+    <span class="strip-name axis-name">"Outdoors"</span>
     <div class="outdoor-axis" aria-hidden="true">
       for outdoor in outdoors if outdoor % 5 == 0 {
         <span style.left="{scale.percent_across(outdoor)}%">"{words.signed(outdoor)}°"</span>
