@@ -36,3 +36,11 @@ test "the strip of hours peaks at the winter's middle" {
   tab = open_network()
   expect tab.attribute(css(".hours-strip :nth-child(22)"), "title") == "341 hours at 1 °C"
 }
+
+test "a building's name spans just the columns whose limit it sets" {
+  tab = open_network()
+  name = tab.bounding_box(css(".limit-strip li", text: "Textbook"))
+  plot = tab.bounding_box(css(".plot"))
+  expect (name.x - plot.x).is_near(plot.width * 34.0 / 36.0, 1.0)
+  expect name.width.is_near(plot.width * 2.0 / 36.0, 1.0)
+}

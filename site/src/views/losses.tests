@@ -31,3 +31,9 @@ test "a curve that leaves a building cold is credited with no saving" {
   tab = open_network(curve: Curve.straight(80, 40))
   expect tab.texts(css(".saving")) == ["It doesn’t count while a building is cold."]
 }
+
+test "the bars are drawn against the largest loss" {
+  tab = open_network(curve: Curve.straight(95, 45))
+  (bar, share) = each((".today", "100%"), (".yours", "96.2"), (".lowest", "91.5"))
+  expect (tab.attribute(css(".losses {bar}"), "style") else "").contains("--share: {share}")
+}

@@ -99,3 +99,19 @@ test "the lowest curve is accepted, and a degree below it fails everywhere" {
   tab.click("All −1°")
   expect tab.count(css("rect.short")) == 36
 }
+
+test "a press away from the curve picks the day, and follows the pointer" {
+  tab = open_network()
+  point_at(tab, 4.0, 30.0)
+  tab.pointer_down()
+  expect tab.value("Outdoor temperature") == "4"
+  point_at(tab, -11.0, 30.0)
+  expect tab.value("Outdoor temperature") == "-11"
+}
+
+test "a point's handle sits on the line" {
+  tab = open_network()
+  (plot, handle) = (tab.bounding_box(css(".plot")), tab.bounding_box("Supply at 15 °C"))
+  expect (handle.x + handle.width / 2.0 - plot.x).is_near(plot.width * 35.5 / 36.0, 1.0)
+  expect (handle.y + handle.height / 2.0 - plot.y).is_near(plot.height * 75.0 / 110.0, 1.0)
+}

@@ -39,3 +39,11 @@ test "a supply that the plant can't send is turned down" {
   tab.focus("Outdoor temperature")
   expect drawn_curve(tab) == "-20,-100 15,-50" and tab.value("Supply to send") == "80"
 }
+
+test "only the building that's cold is marked, in the street and in the table" {
+  tab = open_network(curve: Curve.straight(80, 50))
+  tab.type("Outdoor temperature", "-20")
+  expect tab.texts(css(".street .cold strong")) == ["Narrow"]
+  expect tab.count(css(".buildings .badge")) == 1
+  expect tab.has_text(css(".buildings .name:has(.badge)"), "Narrow")
+}
