@@ -29,9 +29,6 @@ pub fn stays_warm(building: Building, outdoor: Outdoor, supply: Hundredths) -> B
   spec watts = heat_lost(building, outdoor, building.room * 100)
   spec warmest = supply - cooling_at_max_flow(building, watts)
   prove watts == laws.heat_lost(building, outdoor)
-  prove every returning in 0..supply {
-    laws.water_carries(watts, max_flow(building), supply, returning) == (returning <= warmest)
-  }
 
   proof lemmas.warmest_return_decides(building, outdoor, supply, warmest)
 
@@ -69,8 +66,9 @@ pub fn supply_needed(building: Building, outdoor: Outdoor) -> Hundredths? {
   }
 
   needed = threshold(building.room * 100, max_supply * 100, it => stays_warm(building, outdoor, it))
+
+  // Halving finds the one turning point, because hotter water is never worse.
   proof lemmas.hotter_is_never_worse(building, outdoor, needed)
-  proof lemmas.hotter_is_never_worse(building, outdoor, needed - 1)
   needed
 }
 

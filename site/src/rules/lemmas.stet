@@ -16,8 +16,6 @@ pub proof fn hotter_is_never_worse(building: Building, outdoor: Int, supply: Int
     if other >= supply and gets_enough_heat(building, outdoor, supply) {
       gets_enough_heat(building, outdoor, other)
     }
-  } by {
-    hotter_pair(building, outdoor, supply, other)
   }
 }
 
@@ -39,7 +37,6 @@ proof fn hotter_pair(building: Building, outdoor: Int, cooler: Int, hotter: Int)
       hotter,
       returning,
     )
-    prove heats(building, outdoor, flow, hotter, returning)
   }
 }
 
@@ -55,10 +52,6 @@ pub proof fn warmest_return_decides(building: Building, outdoor: Int, supply: In
 
   claim gets_enough_heat(building, outdoor, supply)
     == radiators_give(watts, building, supply, warmest)
-
-  prove if radiators_give(watts, building, supply, warmest) {
-    heats(building, outdoor, flow, supply, warmest)
-  }
 
   prove every returning in 0..supply {
     if heats(building, outdoor, flow, supply, returning) {

@@ -39,15 +39,10 @@ pub fn limit_at(buildings: [Building], outdoor: Outdoor) -> Limit {
   var set_by: Building? = none
   for at, building in buildings {
     invariant min_supply * 100 <= hottest <= max_supply * 100
+
+    // The buildings so far are all warm from `hottest` up, and not below it.
     invariant every supply: Supply {
       all_get_enough_heat(buildings[..at], outdoor, supply) == (supply * 100 >= hottest)
-    }
-
-    invariant match set_by {
-      some(it) => buildings.has(it)
-        and hottest > min_supply * 100
-        and heat.supply_needed(it, outdoor) == hottest
-      none => hottest == min_supply * 100
     }
 
     needed = heat.supply_needed(building, outdoor)

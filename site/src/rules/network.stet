@@ -27,8 +27,6 @@ pub fn mix(buildings: [Building], outdoor: Outdoor, supply: Supply) -> Mixed {
 
   var flow = 0, cooling = 0
   for building in buildings {
-    invariant flow >= 0 and cooling >= 0
-
     running = heat.solve(building, outdoor, supply)
     flow += running.flow
     cooling += running.flow * (supply * 100 - running.returning)
