@@ -1,5 +1,6 @@
 // A page for finding how cool a district heating network can run.
 import widgets/toasts
+import widgets/tooltips
 import ./state
 import ./views/commands { CurveButtons, ExportButton, HistoryButtons }
 import ./views/chart { Chart }
@@ -39,5 +40,6 @@ view Page() {
       <Method/>
     </main>
     <toasts.ToastList/>
+    <tooltips.Tooltips/>
   </div>
 }

@@ -107,7 +107,7 @@ view LimitStrip() {
         data-tint={tint(stretch.building.id)}
         style.left="{scale.percent_across(stretch.from) - 50.0 / scale.width}%"
         style.width="{F64(stretch.to - stretch.from + 1) / scale.width * 100.0}%"
-        title="{stretch.building.name}, {words.span(stretch.from, stretch.to)}"
+        data-tip="{stretch.building.name}, {words.span(stretch.from, stretch.to)}"
       >
         {stretch.building.name}
       </li>
@@ -122,7 +122,7 @@ view HoursStrip() {
     for degree in state.degrees {
       <span
         style.height="{degree.hours * 100 / @most}%"
-        title="{degree.hours.with_noun("hour", "hours")} at {words.celsius(degree.outdoor)}"
+        data-tip="{degree.hours.with_noun("hour", "hours")} at {words.celsius(degree.outdoor)}"
       ></span>
     }
   </div>

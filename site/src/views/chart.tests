@@ -13,7 +13,8 @@ test "the columns stand at the lowest workable supply" {
   tops = [-20, -10, 0, 10, 15].map(outdoor => of_column(tab, outdoor, ".needed", "y") else 0)
   expect tops == [-90, -74, -58, -40, -32]
   expect of_column(tab, -20, ".spare", "height") == 10
-  expect tab.attribute(css(".limit-strip li", text: "Textbook"), "title") == "Textbook, 14 to 15 °C"
+  expect tab.attribute(css(".limit-strip li", text: "Textbook"), "data-tip")
+    == "Textbook, 14 to 15 °C"
 }
 
 test "the lines show the supply, today's curve and the mixed return" {
@@ -34,7 +35,7 @@ test "a curve that's too cool names who's cold, and marks each degree" {
 
 test "the strip of hours peaks at the winter's middle" {
   tab = open_network()
-  expect tab.attribute(css(".hours-strip :nth-child(22)"), "title") == "341 hours at 1 °C"
+  expect tab.attribute(css(".hours-strip :nth-child(22)"), "data-tip") == "341 hours at 1 °C"
 }
 
 test "a building's name spans just the columns whose limit it sets" {

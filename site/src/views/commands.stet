@@ -41,7 +41,7 @@ pub view ExportButton() {
   <button
     class="primary"
     disabled={not state.is_accepted}
-    title={if state.is_accepted { none } else { "Only an accepted curve can be exported." }}
+    data-tip={if state.is_accepted { none } else { "Only an accepted curve can be exported." }}
     on.click={download()}
   >
     <Icon name={icons.download}/>"Export curve"

@@ -14,7 +14,7 @@ pub view House(building: Building, running: Running, share: F64) {
   <li data-tint={tint(building.id)} class.cold={not running.is_warm}>
     <Facade storeys={(share * 5.0).ceil().to_int_clamped(1, 5)} style={building.id.floor_mod(3)}/>
     <div class="plate">
-      <strong title={building.name}>{building.name}</strong>
+      <strong data-tip={building.name}>{building.name}</strong>
       <span class="indoor">
         {words.to_a_tenth(running.indoor)}
         if not running.is_warm { ", cold" }
