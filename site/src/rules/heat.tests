@@ -43,8 +43,9 @@ test "the extremes of every field can be solved" {
 
 // The same physics in floats, solved for the supply in closed form.
 fn textbook_supply(building: Building, outdoor: Outdoor) -> F64 {
-  share = F64(building.room - outdoor) / F64(building.room + 20)
-  watts = (F64(building.demand.units) * 100.0 * share).ceil()
+  // Dividing last keeps a whole number of watts whole, so that it isn't rounded up to the next.
+  design_watts = F64(building.demand.units) * 100.0
+  watts = (design_watts * F64(building.room - outdoor) / F64(building.room + 20)).ceil()
   mean = 2475.0.sqrt() * (watts / (F64(building.radiators.units) * 100.0)).pow(0.75)
   cooling = watts / (1.163 * F64(building.max_flow.units) * 10.0)
   F64(building.room) + cooling / 2.0 + (mean * mean + cooling * cooling / 4.0).sqrt()
@@ -56,4 +57,11 @@ test "the supply needed agrees with the closed form" (building: Building, outdoo
     some(needed) => expect (F64(needed) / 100.0).is_near(expected, 0.021)
     none => expect expected > 119.98
   }
+}
+
+test "a demand that comes to a whole number of watts isn't rounded up" {
+  // It needs 440 W, and on so small a flow one more watt would take 0.1 degrees more.
+  hut = Building { ..textbook, demand: 1.6, radiators: 1, max_flow: 0.01 }
+  expect supply_needed(hut, 9) == 7179
+  expect textbook_supply(hut, 9).is_near(71.79, 0.021)
 }
