@@ -25,12 +25,7 @@ pub fn valve_percent(building: Building, running: Running) -> Int {
 pub fn stays_warm(building: Building, outdoor: Outdoor, supply: Hundredths) -> Bool {
   claim result == laws.gets_enough_heat(building, outdoor, supply)
 
-  // The radiators do best with the warmest return that the water allows, so only that one is tried.
-  spec watts = heat_lost(building, outdoor, building.room * 100)
-  spec warmest = supply - cooling_at_max_flow(building, watts)
-  prove watts == laws.heat_lost(building, outdoor)
-
-  proof lemmas.warmest_return_decides(building, outdoor, supply, warmest)
+  proof lemmas.warm_is_holding_the_room(building, outdoor, supply)
 
   can_hold(building, outdoor, supply, building.room * 100)
 }
@@ -42,8 +37,12 @@ pub fn solve(building: Building, outdoor: Outdoor, supply: Supply) -> Running {
   claim result.indoor < result.returning <= supply * 100
   claim result.flow <= building.max_flow.units * 10
   claim result.is_warm == (result.indoor == building.room * 100)
+  claim outdoor * 100 <= result.indoor <= building.room * 100
   claim if result.is_warm {
-    laws.heats(building, outdoor, result.flow, supply * 100, result.returning)
+    laws.is_throttled(building, outdoor, result.flow, supply * 100, result.returning)
+  } else {
+    result.flow == building.max_flow.units * 10
+      and laws.settles_at(result.indoor, building, outdoor, supply * 100, result.returning)
   }
 
   if stays_warm(building, outdoor, supply * 100) {
@@ -73,31 +72,63 @@ pub fn supply_needed(building: Building, outdoor: Outdoor) -> Hundredths? {
 }
 
 fn throttled(building: Building, outdoor: Outdoor, supply: Hundredths) -> Running {
+  proved require laws.gets_enough_heat(building, outdoor, supply)
+  claim result.is_warm and result.indoor == building.room * 100
+  claim result.indoor < result.returning <= supply and result.flow <= max_flow(building)
+  claim laws.is_throttled(building, outdoor, result.flow, supply, result.returning)
+
   room = building.room * 100
   watts = heat_lost(building, outdoor, room)
   warmest = supply - cooling_at_max_flow(building, watts)
+  proof lemmas.warm_is_holding_the_room(building, outdoor, supply)
+  proof lemmas.warmest_return_decides(room, building, outdoor, supply, warmest)
+
   returning = threshold(room, warmest, it => radiators_give(building, watts, supply, it, room))
   flow = (watts * 100_000).ceil_div(1163 * (supply - returning))
+  prove laws.radiators_give(watts, building, supply, returning)
+  prove not laws.radiators_give(watts, building, supply, returning - 1)
+  prove laws.water_carries(watts, flow, supply, returning)
+  prove not laws.water_carries(watts, flow - 1, supply, returning)
+  proof lemmas.coolest_return_takes_least(building, outdoor, flow, supply, returning)
+  prove laws.heats(building, outdoor, max_flow(building), supply, warmest)
+
   Running { is_warm: true, flow, returning, indoor: room }
 }
 
 fn wide_open(building: Building, outdoor: Outdoor, supply: Hundredths) -> Running {
+  proved require supply >= min_supply * 100, not laws.gets_enough_heat(building, outdoor, supply)
+  claim not result.is_warm and outdoor * 100 <= result.indoor < building.room * 100
+  claim result.indoor < result.returning <= supply and result.flow == max_flow(building)
+  claim laws.settles_at(result.indoor, building, outdoor, supply, result.returning)
+
   too_warm =
     threshold(outdoor * 100, building.room * 100, it => not can_hold(building, outdoor, supply, it))
   indoor = too_warm - 1
   returning = supply - cooling_at_max_flow(building, heat_lost(building, outdoor, indoor))
+  proof lemmas.warm_is_holding_the_room(building, outdoor, supply)
+  proof lemmas.outdoor_cold_can_be_held(building, outdoor, supply)
+  prove can_hold(building, outdoor, supply, indoor)
+  prove not laws.can_hold(too_warm, building, outdoor, supply)
+  proof lemmas.warmer_rooms_are_never_easier(too_warm, building, outdoor, supply)
+
   Running { is_warm: false, flow: max_flow(building), returning, indoor }
 }
 
 // Whether a wide-open valve brings enough heat to keep the rooms at `indoor`.
 fn can_hold(building: Building, outdoor: Outdoor, supply: Hundredths, indoor: Hundredths) -> Bool {
+  claim result == laws.can_hold(indoor, building, outdoor, supply)
+
+  // The radiators do best with the warmest return that the water allows, so only that one is tried.
   watts = heat_lost(building, outdoor, indoor)
   returning = supply - cooling_at_max_flow(building, watts)
+  proof lemmas.warmest_return_decides(indoor, building, outdoor, supply, returning)
+
   returning > indoor and radiators_give(building, watts, supply, returning, indoor)
 }
 
 fn heat_lost(building: Building, outdoor: Outdoor, indoor: Hundredths) -> Watts {
   require outdoor * 100 <= indoor <= building.room * 100
+  claim result == laws.heat_lost_at(indoor, building, outdoor)
 
   (building.demand.units * (indoor - outdoor * 100)).ceil_div(building.room - coldest)
 }
@@ -116,6 +147,10 @@ fn radiators_give(
   returning: Hundredths,
   indoor: Hundredths,
 ) -> Bool {
+  claim if returning > indoor {
+    result == laws.radiators_give_at(indoor, watts, building, supply, returning)
+  }
+
   rating = i128(building.radiators.units)
   warmth = i128((supply - indoor) * (returning - indoor))
   heat = i128(watts)

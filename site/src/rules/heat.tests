@@ -12,6 +12,13 @@ test "hotter water returns cooler, and less of it is drawn" {
   expect (running.returning, running.flow) == (5300, 2048)
 }
 
+test "a building is throttled just as far, whatever its rooms are kept at" {
+  // The water is 75 degrees above the room each time, as it is in the test above.
+  room = each(16..=25)
+  running = solve(Building { ..textbook, room }, -20, room + 75)
+  expect (running.returning, running.flow) == ((room + 33) * 100, 2048)
+}
+
 test "a degree too cool opens the valve and chills the rooms" {
   running = solve(textbook, -20, 74)
   expect not running.is_warm and running.flow == 8600

@@ -1,6 +1,9 @@
 // What follows from laws.stet, for the proofs in heat.stet.
 import ./building { Building }
-import ./laws { gets_enough_heat, heat_lost, heats, radiators_give, water_carries }
+import ./laws {
+  can_hold, gets_enough_heat, heat_lost, heat_lost_at, heats, holds_at, is_throttled,
+  radiators_give, radiators_give_at, water_carries,
+}
 
 // If a building gets enough heat from some supply, it does from every hotter one.
 pub proof fn hotter_is_never_worse(building: Building, outdoor: Int, supply: Int) {
@@ -30,6 +33,7 @@ proof fn hotter_pair(building: Building, outdoor: Int, cooler: Int, hotter: Int)
     }
   } by {
     warmer_radiators_give_more(
+      building.room * 100,
       heat_lost(building, outdoor),
       building,
       cooler,
@@ -40,29 +44,154 @@ proof fn hotter_pair(building: Building, outdoor: Int, cooler: Int, hotter: Int)
   }
 }
 
-// If the water can return no warmer than `warmest`, the radiators' output at that return decides.
-pub proof fn warmest_return_decides(building: Building, outdoor: Int, supply: Int, warmest: Int) {
-  spec watts = heat_lost(building, outdoor)
-  spec flow = building.max_flow.units * 10
-
-  require warmest < supply
-  require every returning in 0..supply {
-    water_carries(watts, flow, supply, returning) == (returning <= warmest)
-  }
-
+// Getting enough heat is being able to hold the rooms at the temperature that they're kept at.
+pub proof fn warm_is_holding_the_room(building: Building, outdoor: Int, supply: Int) {
+  require outdoor < building.room
+  claim heat_lost(building, outdoor) == heat_lost_at(building.room * 100, building, outdoor) > 0
   claim gets_enough_heat(building, outdoor, supply)
-    == radiators_give(watts, building, supply, warmest)
+    == can_hold(building.room * 100, building, outdoor, supply)
 
-  prove every returning in 0..supply {
-    if heats(building, outdoor, flow, supply, returning) {
-      radiators_give(watts, building, supply, warmest)
-    }
-  } by {
-    warmer_radiators_give_more(watts, building, supply, returning, supply, warmest)
+  prove every returning in building.room * 100..=supply {
+    holds_at(building.room * 100, building, outdoor, supply, returning)
+      == (returning < supply
+        and heats(building, outdoor, building.max_flow.units * 10, supply, returning))
   }
 }
 
+// If the water can return no warmer than `warmest`, the radiators' output at that return decides.
+pub proof fn warmest_return_decides(
+  indoor: Int,
+  building: Building,
+  outdoor: Int,
+  supply: Int,
+  warmest: Int,
+) {
+  spec watts = heat_lost_at(indoor, building, outdoor)
+  spec flow = building.max_flow.units * 10
+
+  require warmest <= supply, water_carries(watts, flow, supply, warmest)
+  require not water_carries(watts, flow, supply, warmest + 1)
+
+  claim can_hold(indoor, building, outdoor, supply)
+    == radiators_give_at(indoor, watts, building, supply, warmest)
+
+  prove holds_at(indoor, building, outdoor, supply, warmest)
+    == radiators_give_at(indoor, watts, building, supply, warmest)
+  prove every returning in indoor..=supply {
+    if holds_at(indoor, building, outdoor, supply, returning) {
+      radiators_give_at(indoor, watts, building, supply, warmest)
+    }
+  } by {
+    warmer_radiators_give_more(indoor, watts, building, supply, returning, supply, warmest)
+  }
+}
+
+// The further the water cools, the less of it is needed, so the radiators' coolest return decides.
+pub proof fn coolest_return_takes_least(
+  building: Building,
+  outdoor: Int,
+  flow: Int,
+  supply: Int,
+  returning: Int,
+) {
+  spec watts = heat_lost(building, outdoor)
+
+  require returning < supply, heats(building, outdoor, flow, supply, returning)
+  require not radiators_give(watts, building, supply, returning - 1)
+  require not water_carries(watts, flow - 1, supply, returning)
+
+  claim is_throttled(building, outdoor, flow, supply, returning)
+
+  prove every cooler in 0..returning { not radiators_give(watts, building, supply, cooler) } by {
+    if radiators_give(watts, building, supply, cooler) {
+      warmer_radiators_give_more(
+        building.room * 100,
+        watts,
+        building,
+        supply,
+        cooler,
+        supply,
+        returning - 1,
+      )
+    }
+  }
+
+  prove every less in 0..flow {
+    every warmer in returning..supply { not water_carries(watts, less, supply, warmer) }
+  }
+}
+
+// Rooms that are as cold as outdoors lose nothing, so any warmer water holds them there.
+pub proof fn outdoor_cold_can_be_held(building: Building, outdoor: Int, supply: Int) {
+  require outdoor * 100 < supply
+  claim can_hold(outdoor * 100, building, outdoor, supply)
+
+  rated = building.radiators.units * 100
+  warmth = (supply - outdoor * 100) * (supply - outdoor * 100)
+  prove heat_lost_at(outdoor * 100, building, outdoor) == 0
+  mul_nonnegative(supply - outdoor * 100, supply - outdoor * 100)
+  mul_nonnegative(warmth, warmth)
+  mul_nonnegative(rated, rated)
+  mul_nonnegative(rated * rated, rated)
+  mul_nonnegative(rated * rated * rated, warmth * warmth)
+  prove holds_at(outdoor * 100, building, outdoor, supply, supply)
+}
+
+// If the rooms can't be held at `indoor`, they can't be held at anything warmer.
+pub proof fn warmer_rooms_are_never_easier(
+  indoor: Int,
+  building: Building,
+  outdoor: Int,
+  supply: Int,
+) {
+  require outdoor * 100 <= indoor, not can_hold(indoor, building, outdoor, supply)
+  claim every warmer in indoor..=building.room * 100 {
+    not can_hold(warmer, building, outdoor, supply)
+  } by {
+    prove every returning in warmer..=supply {
+      not holds_at(warmer, building, outdoor, supply, returning)
+    } by {
+      if holds_at(warmer, building, outdoor, supply, returning) {
+        cooler_rooms_hold(indoor, warmer, building, outdoor, supply, returning)
+      }
+    }
+  }
+}
+
+proof fn cooler_rooms_hold(
+  indoor: Int,
+  warmer: Int,
+  building: Building,
+  outdoor: Int,
+  supply: Int,
+  returning: Int,
+) {
+  require outdoor * 100 <= indoor <= warmer, returning <= supply
+  require holds_at(warmer, building, outdoor, supply, returning)
+  claim holds_at(indoor, building, outdoor, supply, returning)
+
+  less = heat_lost_at(indoor, building, outdoor)
+  more = heat_lost_at(warmer, building, outdoor)
+  mul_monotonic(indoor - outdoor * 100, warmer - outdoor * 100, building.demand.units)
+  prove 0 <= less <= more
+  cubes_keep_order(less, more)
+
+  // Cooling the rooms is the same to the radiators as heating both of their ends.
+  gap = warmer - indoor
+  warmer_radiators_give_more(
+    warmer,
+    more,
+    building,
+    supply,
+    returning,
+    supply + gap,
+    returning + gap,
+  )
+  prove radiators_give_at(indoor, more, building, supply, returning)
+}
+
 proof fn warmer_radiators_give_more(
+  indoor: Int,
   watts: Int,
   building: Building,
   supply: Int,
@@ -71,15 +200,24 @@ proof fn warmer_radiators_give_more(
   warmer: Int,
 ) {
   require returning <= supply <= hotter, returning <= warmer
-  require radiators_give(watts, building, supply, returning)
-  claim radiators_give(watts, building, hotter, warmer)
+  require radiators_give_at(indoor, watts, building, supply, returning)
+  claim radiators_give_at(indoor, watts, building, hotter, warmer)
 
-  room = building.room * 100
   rated = building.radiators.units * 100
-  less = (supply - room) * (returning - room)
-  more = (hotter - room) * (warmer - room)
+  less = (supply - indoor) * (returning - indoor)
+  more = (hotter - indoor) * (warmer - indoor)
   prove 0 <= less <= more
   mul_monotonic(less, more, less)
   mul_monotonic(less, more, more)
   mul_monotonic(less * less, more * more, rated * rated * rated)
+}
+
+proof fn cubes_keep_order(less: Int, more: Int) {
+  require 0 <= less <= more
+  claim less * less * less <= more * more * more
+
+  mul_monotonic(less, more, less)
+  mul_monotonic(less, more, more)
+  mul_monotonic(less * less, more * more, less)
+  mul_monotonic(less, more, more * more)
 }
