@@ -33,6 +33,8 @@ pub fn stays_warm(building: Building, outdoor: Outdoor, supply: Hundredths) -> B
 // A warm building's valve closes until the radiators give just what's needed. A cold one's is wide
 // open, and its rooms cool until they lose no more than they get.
 pub fn solve(building: Building, outdoor: Outdoor, supply: Supply) -> Running {
+  claim never panics
+  claim terminates
   claim result.is_warm == laws.gets_enough_heat(building, outdoor, supply * 100)
   claim result.indoor < result.returning <= supply * 100
   claim result.flow <= building.max_flow.units * 10
@@ -73,6 +75,7 @@ pub fn supply_needed(building: Building, outdoor: Outdoor) -> Hundredths? {
 
 fn throttled(building: Building, outdoor: Outdoor, supply: Hundredths) -> Running {
   proved require laws.gets_enough_heat(building, outdoor, supply)
+  claim never panics
   claim result.is_warm and result.indoor == building.room * 100
   claim result.indoor < result.returning <= supply and result.flow <= max_flow(building)
   claim laws.is_throttled(building, outdoor, result.flow, supply, result.returning)
@@ -90,13 +93,15 @@ fn throttled(building: Building, outdoor: Outdoor, supply: Hundredths) -> Runnin
   prove laws.water_carries(watts, flow, supply, returning)
   prove not laws.water_carries(watts, flow - 1, supply, returning)
   proof lemmas.coolest_return_takes_least(building, outdoor, flow, supply, returning)
-  prove laws.heats(building, outdoor, max_flow(building), supply, warmest)
+  prove laws.water_carries(watts, max_flow(building), supply, returning)
+  prove 1 <= flow <= max_flow(building)
 
   Running { is_warm: true, flow, returning, indoor: room }
 }
 
 fn wide_open(building: Building, outdoor: Outdoor, supply: Hundredths) -> Running {
   proved require supply >= min_supply * 100, not laws.gets_enough_heat(building, outdoor, supply)
+  claim never panics
   claim not result.is_warm and outdoor * 100 <= result.indoor < building.room * 100
   claim result.indoor < result.returning <= supply and result.flow == max_flow(building)
   claim laws.settles_at(result.indoor, building, outdoor, supply, result.returning)

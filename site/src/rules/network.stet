@@ -23,16 +23,83 @@ pub data Mixed { flow: Int, returning: Hundredths }
 
 // With no buildings nothing cools the water, so it comes back as it left.
 pub fn mix(buildings: [Building], outdoor: Outdoor, supply: Supply) -> Mixed {
+  // Every building's water counts, warm or cold, in proportion to its flow. The mean is rounded up.
+  claim result.flow == total_flow(buildings, outdoor, supply)
+  claim if buildings.is_empty() {
+    result.returning == supply * 100
+  } else {
+    result.returning == total_warmth(buildings, outdoor, supply).ceil_div(result.flow)
+  }
+
+  // Mixing neither heats the water nor cools it.
   claim result.returning <= supply * 100
+  claim buildings.is_empty() or any building in buildings {
+    heat.solve(building, outdoor, supply).returning >= result.returning
+  }
+
+  claim buildings.is_empty() or any building in buildings {
+    heat.solve(building, outdoor, supply).returning <= result.returning
+  }
 
   var flow = 0, cooling = 0
-  for building in buildings {
+  for at, building in buildings {
+    invariant flow == total_flow(buildings[..at], outdoor, supply) >= at
+    invariant cooling == flow * supply * 100 - total_warmth(buildings[..at], outdoor, supply) >= 0
+
     running = heat.solve(building, outdoor, supply)
     flow += running.flow
     cooling += running.flow * (supply * 100 - running.returning)
   }
 
-  Mixed { flow, returning: supply * 100 - if flow == 0 { 0 } else { cooling / flow } }
+  returning = supply * 100 - if flow == 0 { 0 } else { cooling / flow }
+  prove if flow > 0 {
+    flow * (returning - 1) < total_warmth(buildings, outdoor, supply) <= flow * returning
+  }
+
+  proof mean_is_within_the_returns(buildings, outdoor, supply, returning)
+  proof mean_is_within_the_returns(buildings, outdoor, supply, returning - 1)
+  Mixed { flow, returning }
+}
+
+pub spec fn total_flow(buildings: [Building], outdoor: Outdoor, supply: Supply) -> Int {
+  buildings.sum(building => heat.solve(building, outdoor, supply).flow)
+}
+
+// Each building's flow times its return, added up.
+pub spec fn total_warmth(buildings: [Building], outdoor: Outdoor, supply: Supply) -> Int {
+  buildings.sum(building => {
+    running = heat.solve(building, outdoor, supply)
+    running.flow * running.returning
+  })
+}
+
+// If every return is on one side of `level`, so is their mean.
+proof fn mean_is_within_the_returns(
+  buildings: [Building],
+  outdoor: Outdoor,
+  supply: Supply,
+  level: Int,
+) {
+  spec flow = total_flow(buildings, outdoor, supply)
+  spec warmth = total_warmth(buildings, outdoor, supply)
+
+  claim if every it in buildings { heat.solve(it, outdoor, supply).returning <= level } {
+    warmth <= flow * level
+  }
+
+  claim if every it in buildings { heat.solve(it, outdoor, supply).returning > level } {
+    warmth >= flow * (level + 1)
+  }
+
+  if buildings.last() is some(last) {
+    running = heat.solve(last, outdoor, supply)
+    mean_is_within_the_returns(buildings[..buildings.size - 1], outdoor, supply, level)
+    if running.returning <= level {
+      mul_monotonic(running.returning, level, running.flow)
+    } else {
+      mul_monotonic(level + 1, running.returning, running.flow)
+    }
+  }
 }
 
 // The network at one outdoor degree, over all the hours that the winter spends there.
@@ -45,11 +112,18 @@ pub fn run_winter(
   winter: Winter,
 ) -> List<Degree> {
   claim every degree in result { degree.mixed.returning <= degree.supply * 100 }
+  claim result.size == 36 and every i, degree in result {
+    degree.outdoor == i - 20
+      and degree.supply == curve.supply_at(degree.outdoor)
+      and degree.mixed == mix(buildings, degree.outdoor, degree.supply)
+      and identical(degree.lost_kw, kilowatts_lost(pipes, degree.supply, degree.mixed.returning))
+      and degree.hours == winter.hours_at(degree.outdoor)
+  }
 
   outdoors.map(outdoor => {
     supply = curve.supply_at(outdoor)
     mixed = mix(buildings, outdoor, supply)
-    lost_kw = kilowatts_lost(pipes, supply * 100) + kilowatts_lost(pipes, mixed.returning)
+    lost_kw = kilowatts_lost(pipes, supply, mixed.returning)
     Degree { outdoor, supply, mixed, lost_kw, hours: winter.hours_at(outdoor) }
   })
 }
@@ -58,7 +132,12 @@ pub fn megawatt_hours_lost(degrees: [Degree]) -> F64 {
   degrees.sum(degree => degree.lost_kw * F64(degree.hours)) / 1000.0
 }
 
-fn kilowatts_lost(pipes: Pipes, water: Hundredths) -> F64 {
-  watts_a_degree = F64(pipes.route * pipes.leakage.units) / 100.0
-  watts_a_degree * (F64(water) / 100.0 - F64(ground_temperature)) / 1000.0
+// What the supply pipe and the return pipe lose together.
+pub fn kilowatts_lost(pipes: Pipes, supply: Supply, returning: Hundredths) -> F64 {
+  // With the ground at 5 °C, the exact loss is a whole number of ten-thousandths of a watt.
+  spec exact = pipes.route * pipes.leakage.units * ((supply - 5) * 100 + (returning - 500))
+  claim (result * 1e7 - F64(exact)).abs() <= 1.0
+
+  above_ground = supply * 100 + returning - 2 * ground_temperature * 100
+  F64(pipes.route * pipes.leakage.units * above_ground) / 1e7
 }

@@ -7,6 +7,11 @@ test "returns are mixed in proportion to their flows" {
   expect mix([textbook, narrow_pipe], -20, 100) == Mixed { flow: 2999, returning: 4264 }
 }
 
+test "a cold building's water is mixed in too" {
+  // Textbook returns 4586 liters at 61.25 °C. Narrow is cold, and returns all 1500 at 28.08 °C.
+  expect mix([textbook, narrow_pipe], -20, 80) == Mixed { flow: 6086, returning: 5308 }
+}
+
 test "both pipes lose heat to the ground" {
   // 250 W a degree, over 70 degrees in the supply pipe and 60 in the return.
   expect run_winter([textbook], Curve.straight(75, 50), pipes, :mild)[0].lost_kw == 32.5
@@ -16,4 +21,9 @@ test "a winter's losses agree with a model in floats" {
   (winter, expected) = each((Winter.mild, 106.21), (Winter.typical, 116.35), (Winter.harsh, 128.49))
   degrees = run_winter([textbook, narrow_pipe], Curve.straight(100, 50), pipes, winter)
   expect megawatt_hours_lost(degrees).is_near(expected, 0.05)
+}
+
+test "so do the losses of a curve that leaves buildings cold" {
+  degrees = run_winter([textbook, narrow_pipe], Curve.straight(60, 30), pipes, :typical)
+  expect megawatt_hours_lost(degrees).is_near(85.42, 0.05)
 }

@@ -19,6 +19,9 @@ test "a building that's short of heat says how cold it gets" {
   tab.type("Outdoor temperature", "-20")
   expect tab.texts(css(".street .indoor")) == ["19.5 °C, cold", "13.9 °C, cold"]
   expect tab.texts(css(".street .valve")) == ["valve 100%", "valve 100%"]
+
+  // They return 8600 liters at 64.12 °C and 1500 at 25.35 °C.
+  expect tab.texts(css(".readings dd")) == ["90 °C", "58.3 °C", "10.10 m³/h", "30.6 kW"]
 }
 
 test "any degree's supply can be typed, and its point removed again" {
