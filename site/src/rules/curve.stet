@@ -11,6 +11,13 @@ pub type Curve { pub readonly points: List<Point> }
 
 pub Curve is Json
 
+// The supply is on the straight line between two points, or less than a degree under it.
+pub spec fn is_just_under_line(left: Point, right: Point, outdoor: Int, supply: Int) -> Bool {
+  width = right.outdoor - left.outdoor
+  line = left.supply * (right.outdoor - outdoor) + right.supply * (outdoor - left.outdoor)
+  supply * width <= line < (supply + 1) * width
+}
+
 pub fn Curve.straight(at_coldest: Supply, at_mildest: Supply) -> Curve {
   Curve {
     points: [
@@ -23,6 +30,18 @@ pub fn Curve.straight(at_coldest: Supply, at_mildest: Supply) -> Curve {
 // Between two points the supply is rounded down, so a controller that follows the drawn line never
 // sends cooler water than was checked.
 pub fn Curve.supply_at(self, outdoor: Outdoor) -> Supply {
+  claim never panics
+  claim every point in @points {
+    if point.outdoor == outdoor { result == point.supply }
+  }
+
+  claim every i in 1..@points.size {
+    if @points[i - 1].outdoor <= outdoor <= @points[i].outdoor {
+      is_just_under_line(@points[i - 1], @points[i], outdoor, result)
+    }
+  }
+
+  proof points_ascend(self)
   next = @position_of(outdoor)
   if @points[next].outdoor == outdoor { return @points[next].supply }
   between(@points[next - 1], @points[next], outdoor)
@@ -40,7 +59,14 @@ pub fn Curve.can_remove(self, outdoor: Outdoor) -> Bool {
 // Moves the point at this outdoor temperature, or adds one there.
 pub fn Curve.with_point(take self, point: Point) -> Curve {
   claim result.points.has(point)
+  claim result.supply_at(point.outdoor) == point.supply
 
+  // No other point is added, moved or lost.
+  claim every other: Point {
+    if other.outdoor != point.outdoor { result.points.has(other) == (old @points).has(other) }
+  }
+
+  proof points_ascend(self)
   at = @position_of(point.outdoor)
   var points = take @points
   if points[at].outdoor == point.outdoor { points[at] = point } else { points.insert(at, point) }
@@ -48,6 +74,12 @@ pub fn Curve.with_point(take self, point: Point) -> Curve {
 }
 
 pub fn Curve.without_point(self, outdoor: Outdoor) -> Curve {
+  claim every other: Point {
+    is_kept = other.outdoor != outdoor or outdoor == coldest or outdoor == mildest
+    result.points.has(other) == (@points.has(other) and is_kept)
+  }
+
+  proof points_ascend(self)
   var points = @points
   if @can_remove(outdoor) { _ = points.remove(@position_of(outdoor)) }
   Curve { points }
@@ -55,6 +87,11 @@ pub fn Curve.without_point(self, outdoor: Outdoor) -> Curve {
 
 // Raises or lowers every point, as far as the plant can go.
 pub fn Curve.shifted(self, degrees: i8) -> Curve {
+  claim result.points.size == @points.size and every i, point in result.points {
+    point.outdoor == @points[i].outdoor
+      and point.supply == min(max(@points[i].supply + degrees, 30), 120)
+  }
+
   Curve {
     points: @points.map(point => Point {
       outdoor: point.outdoor,
@@ -67,16 +104,27 @@ pub fn Curve.shifted(self, degrees: i8) -> Curve {
 // runs as far as it can, which leaves few points to drag.
 pub fn Curve.through(supplies: [Supply]) -> Curve {
   require supplies.size == outdoors.size
-  tested claim outdoors.map(outdoor => result.supply_at(outdoor)) == supplies
+  claim every outdoor: Outdoor { result.supply_at(outdoor) == supplies[outdoor - coldest] }
 
-  all = outdoors.map(outdoor => Point { outdoor, supply: supplies[outdoor - coldest] })
-  var curve = Curve.straight(supplies[0], supplies[supplies.size - 1])
-  var from = 0
-  while from < all.size - 1 {
-    var to = all.size - 1
-    while not is_straight(all[from..=to]) { to -= 1 }
-    curve = curve.with_point(all[to])
-    from = to
+  var from = Point { outdoor: coldest, supply: supplies[0] }
+  var points: List<Point> = [from]
+  while from.outdoor < mildest {
+    invariant points.size >= 1 and points[0].outdoor == coldest and points[points.size - 1] == from
+    invariant from.supply == supplies[from.outdoor - coldest]
+    invariant every i in 1..points.size {
+      points[i - 1].outdoor < points[i].outdoor and is_straight(points[i - 1], points[i], supplies)
+    }
+
+    from = furthest_from(from, supplies)
+    points.push(from)
+  }
+
+  curve = Curve { points }
+  prove every outdoor: Outdoor { curve.supply_at(outdoor) == supplies[outdoor - coldest] } by {
+    at = max(curve.position_of(outdoor), 1)
+    prove curve.points[at - 1].outdoor <= outdoor <= curve.points[at].outdoor
+    prove is_straight(curve.points[at - 1], curve.points[at], supplies)
+    prove between(curve.points[at - 1], curve.points[at], outdoor) == supplies[outdoor - coldest]
   }
 
   curve
@@ -87,11 +135,46 @@ fn Curve.position_of(self, outdoor: Outdoor) -> Int {
   @points.find_where(point => point.outdoor >= outdoor) else panic("the last point is the mildest")
 }
 
-fn is_straight(run: [Point]) -> Bool {
-  run.all(point => between(run[0], run[run.size - 1], point.outdoor) == point.supply)
+// The mildest point that one line can reach while it sends these supplies.
+fn furthest_from(from: Point, supplies: [Supply]) -> Point {
+  proved require supplies.size == outdoors.size
+  proved require from.outdoor < mildest, from.supply == supplies[from.outdoor - coldest]
+  claim result.outdoor > from.outdoor and result.supply == supplies[result.outdoor - coldest]
+  claim is_straight(from, result, supplies)
+
+  for outdoor in reverse from.outdoor + 2..=mildest {
+    to = Point { outdoor, supply: supplies[outdoor - coldest] }
+    if is_straight(from, to, supplies) { return to }
+  }
+
+  Point { outdoor: from.outdoor + 1, supply: supplies[from.outdoor + 1 - coldest] }
+}
+
+fn is_straight(left: Point, right: Point, supplies: [Supply]) -> Bool {
+  proved require left.outdoor < right.outdoor, supplies.size == outdoors.size
+  claim never panics
+  claim result == every outdoor in left.outdoor..=right.outdoor {
+    between(left, right, outdoor) == supplies[outdoor - coldest]
+  }
+
+  for outdoor in left.outdoor..=right.outdoor {
+    if between(left, right, outdoor) != supplies[outdoor - coldest] { return false }
+  }
+
+  true
 }
 
 fn between(left: Point, right: Point, outdoor: Outdoor) -> Supply {
+  proved require left.outdoor < right.outdoor, left.outdoor <= outdoor <= right.outdoor
+  claim never panics
+  claim is_just_under_line(left, right, outdoor, result)
+
   rise = (right.supply - left.supply) * (outdoor - left.outdoor)
   left.supply + rise.floor_div(right.outdoor - left.outdoor)
+}
+
+proof fn points_ascend(curve: Curve) {
+  claim every later in 0..curve.points.size {
+    every earlier in 0..later { curve.points[earlier].outdoor < curve.points[later].outdoor }
+  }
 }
