@@ -3,7 +3,9 @@
 import ./building { Building }
 import ./laws
 import ./lemmas
-import ./units { Hundredths, Outdoor, Supply, coldest, max_supply, min_supply }
+import ./units {
+  Hundredths, Needed, Outdoor, Supply, beyond_any_need, coldest, max_supply, min_supply,
+}
 
 // 55 degrees times 45, which is how much warmer than the room a radiator's ends are at its rating.
 const rated_warmth = 5500 * 4500
@@ -22,7 +24,8 @@ pub fn valve_percent(building: Building, running: Running) -> Int {
 }
 
 // Whether the building gets enough heat from water at this temperature.
-pub fn stays_warm(building: Building, outdoor: Outdoor, supply: Hundredths) -> Bool {
+pub fn stays_warm(building: Building, outdoor: Outdoor, supply: Needed) -> Bool {
+  claim never panics
   claim result == laws.gets_enough_heat(building, outdoor, supply)
 
   proof lemmas.warm_is_holding_the_room(building, outdoor, supply)
@@ -54,22 +57,25 @@ pub fn solve(building: Building, outdoor: Outdoor, supply: Supply) -> Running {
   }
 }
 
-// The coolest supply that keeps the building warm, or none if the plant's hottest doesn't.
-pub fn supply_needed(building: Building, outdoor: Outdoor) -> Hundredths? {
-  claim every supply in min_supply * 100..=max_supply * 100 {
-    laws.gets_enough_heat(building, outdoor, supply)
-      == (result is some(needed) and supply >= needed)
+// The coolest supply that keeps the building warm, which may be more than the plant can send.
+pub fn supply_needed(building: Building, outdoor: Outdoor) -> Needed {
+  claim never panics
+  claim every supply: Needed {
+    laws.gets_enough_heat(building, outdoor, supply) == (supply >= result)
   }
 
-  if not stays_warm(building, outdoor, max_supply * 100) {
-    proof lemmas.hotter_is_never_worse(building, outdoor, max_supply * 100)
-    return none
+  (below, top) = if stays_warm(building, outdoor, max_supply * 100) {
+    (building.room * 100, max_supply * 100)
+  } else {
+    (max_supply * 100, beyond_any_need)
   }
 
-  needed = threshold(building.room * 100, max_supply * 100, it => stays_warm(building, outdoor, it))
+  proof lemmas.some_supply_is_enough(building, outdoor)
+  needed = threshold(below, top, it => stays_warm(building, outdoor, it))
 
   // Halving finds the one turning point, because hotter water is never worse.
   proof lemmas.hotter_is_never_worse(building, outdoor, needed)
+  proof lemmas.hotter_is_never_worse(building, outdoor, needed - 1)
   needed
 }
 
@@ -109,6 +115,7 @@ fn wide_open(building: Building, outdoor: Outdoor, supply: Hundredths) -> Runnin
   too_warm =
     threshold(outdoor * 100, building.room * 100, it => not can_hold(building, outdoor, supply, it))
   indoor = too_warm - 1
+  prove outdoor * 100 <= indoor < building.room * 100
   returning = supply - cooling_at_max_flow(building, heat_lost(building, outdoor, indoor))
   proof lemmas.warm_is_holding_the_room(building, outdoor, supply)
   proof lemmas.outdoor_cold_can_be_held(building, outdoor, supply)
@@ -116,11 +123,23 @@ fn wide_open(building: Building, outdoor: Outdoor, supply: Hundredths) -> Runnin
   prove not laws.can_hold(too_warm, building, outdoor, supply)
   proof lemmas.warmer_rooms_are_never_easier(too_warm, building, outdoor, supply)
 
+  prove laws.radiators_give_at(
+    indoor,
+    heat_lost(building, outdoor, indoor),
+    building,
+    supply,
+    returning,
+  ) by {
+    lemmas.warmest_return_decides(indoor, building, outdoor, supply, returning)
+  }
+
+  prove indoor < returning <= supply
   Running { is_warm: false, flow: max_flow(building), returning, indoor }
 }
 
 // Whether a wide-open valve brings enough heat to keep the rooms at `indoor`.
-fn can_hold(building: Building, outdoor: Outdoor, supply: Hundredths, indoor: Hundredths) -> Bool {
+fn can_hold(building: Building, outdoor: Outdoor, supply: Needed, indoor: Hundredths) -> Bool {
+  require outdoor * 100 <= indoor <= building.room * 100
   claim result == laws.can_hold(indoor, building, outdoor, supply)
 
   // The radiators do best with the warmest return that the water allows, so only that one is tried.
@@ -148,8 +167,8 @@ fn cooling_at_max_flow(building: Building, watts: Watts) -> Int {
 fn radiators_give(
   building: Building,
   watts: Watts,
-  supply: Hundredths,
-  returning: Hundredths,
+  supply: Needed,
+  returning: Needed,
   indoor: Hundredths,
 ) -> Bool {
   claim if returning > indoor {
@@ -159,13 +178,19 @@ fn radiators_give(
   rating = i128(building.radiators.units)
   warmth = i128((supply - indoor) * (returning - indoor))
   heat = i128(watts)
-  rating * rating * rating * warmth * warmth
-    >= heat * heat * heat * (rated_warmth * rated_warmth / 1_000_000)
+  asked = heat * heat * heat * (rated_warmth * rated_warmth / 1_000_000)
+  proof lemmas.cubes_keep_order(watts, 5_000_000)
+  proof mul_nonnegative(rating * rating * rating, warmth * warmth)
+  prove asked <= i128.max_value()
+
+  // Only water far hotter than the plant's can overflow this, and that gives more than any demand.
+  given = (rating * rating * rating).checked_mul(warmth * warmth) else return true
+  given >= asked
 }
 
 // Halves its way to the temperature at which `holds` turns true, given that it's false at `below`
 // and true at `top`.
-fn threshold(below: Hundredths, top: Hundredths, holds: fn(Hundredths) -> Bool) -> Hundredths {
+fn threshold(below: Needed, top: Needed, holds: fn(Needed) -> Bool) -> Needed {
   require below < top
   claim below < result <= top
   claim result == top or holds(result)
@@ -173,6 +198,8 @@ fn threshold(below: Hundredths, top: Hundredths, holds: fn(Hundredths) -> Bool) 
 
   var low = below, high = top
   while high - low > 1 {
+    invariant below <= low < high <= top
+
     middle = low + (high - low) / 2
     if holds(middle) { high = middle } else { low = middle }
   }

@@ -27,10 +27,10 @@ test "a degree too cool opens the valve and chills the rooms" {
   expect running.indoor == 1951
 }
 
-test "a flow that's too small can't be made up for by any supply" {
+test "a flow that's too small can't be made up for by any supply that the plant can send" {
   starved = Building { ..textbook, max_flow: 0.5 }
-  expect supply_needed(starved, -20) is none
-  expect supply_needed(starved, 10) is not none
+  expect supply_needed(starved, -20) == 20_533
+  expect supply_needed(starved, 10) <= 12_000
 }
 
 test "the extremes of every field can be solved" {
@@ -46,6 +46,7 @@ test "the extremes of every field can be solved" {
   supply = each(30, 120)
   running = solve(building, each(-20, 15), supply)
   expect running.returning <= supply * 100
+  expect (F64(supply_needed(building, -20)) / 100.0).is_near(textbook_supply(building, -20), 0.021)
 }
 
 // The same physics in floats, solved for the supply in closed form.
@@ -60,10 +61,7 @@ fn textbook_supply(building: Building, outdoor: Outdoor) -> F64 {
 
 test "the supply needed agrees with the closed form" (building: Building, outdoor: Outdoor) {
   expected = textbook_supply(building, outdoor)
-  match supply_needed(building, outdoor) {
-    some(needed) => expect (F64(needed) / 100.0).is_near(expected, 0.021)
-    none => expect expected > 119.98
-  }
+  expect (F64(supply_needed(building, outdoor)) / 100.0).is_near(expected, 0.021)
 }
 
 test "a demand that comes to a whole number of watts isn't rounded up" {

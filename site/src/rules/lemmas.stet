@@ -4,10 +4,11 @@ import ./laws {
   can_hold, gets_enough_heat, heat_lost, heat_lost_at, heats, holds_at, is_throttled,
   radiators_give, radiators_give_at, water_carries,
 }
+import ./units { Needed, Outdoor, beyond_any_need }
 
 // If a building gets enough heat from some supply, it does from every hotter one.
 pub proof fn hotter_is_never_worse(building: Building, outdoor: Int, supply: Int) {
-  claim every other in 0..=12_000 {
+  claim every other: Needed {
     if other <= supply and gets_enough_heat(building, outdoor, other) {
       gets_enough_heat(building, outdoor, supply)
     }
@@ -15,7 +16,7 @@ pub proof fn hotter_is_never_worse(building: Building, outdoor: Int, supply: Int
     hotter_pair(building, outdoor, other, supply)
   }
 
-  claim every other in 0..=12_000 {
+  claim every other: Needed {
     if other >= supply and gets_enough_heat(building, outdoor, supply) {
       gets_enough_heat(building, outdoor, other)
     }
@@ -42,6 +43,30 @@ proof fn hotter_pair(building: Building, outdoor: Int, cooler: Int, hotter: Int)
       returning,
     )
   }
+}
+
+// Even the largest demand, on the least flow and the smallest radiators, has a supply that heats
+// it.
+pub proof fn some_supply_is_enough(building: Building, outdoor: Outdoor) {
+  claim gets_enough_heat(building, outdoor, beyond_any_need)
+
+  watts = heat_lost(building, outdoor)
+  rated = building.radiators.units * 100
+  returning = building.room * 100 + 3_000_000
+  prove 0 <= watts <= 5_000_000
+  cubes_keep_order(watts, 5_000_000)
+  cubes_keep_order(1000, rated)
+  prove radiators_give(watts, building, returning, returning)
+  warmer_radiators_give_more(
+    building.room * 100,
+    watts,
+    building,
+    returning,
+    returning,
+    beyond_any_need,
+    returning,
+  )
+  prove heats(building, outdoor, building.max_flow.units * 10, beyond_any_need, returning)
 }
 
 // Getting enough heat is being able to hold the rooms at the temperature that they're kept at.
@@ -212,7 +237,7 @@ proof fn warmer_radiators_give_more(
   mul_monotonic(less * less, more * more, rated * rated * rated)
 }
 
-proof fn cubes_keep_order(less: Int, more: Int) {
+pub proof fn cubes_keep_order(less: Int, more: Int) {
   require 0 <= less <= more
   claim less * less * less <= more * more * more
 

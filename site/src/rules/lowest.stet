@@ -4,13 +4,14 @@ import ./building { Building }
 import ./curve { Curve }
 import ./heat
 import ./laws
-import ./units { Outdoor, Supply, max_supply, min_supply, outdoors }
+import ./units { Needed, Outdoor, Supply, min_supply, outdoors }
 
 pub data Limit {
   key outdoor: Outdoor,
   // This is none if even the plant's hottest water leaves a building cold.
   supply: Supply?,
-  // The building that needs the hottest water. It's none if the plant's coolest is enough for all.
+  // The building that needs the hottest water, or the first of them if they tie. It's none if the
+  // plant's coolest is enough for all.
   set_by: Building?,
 }
 
@@ -33,24 +34,35 @@ pub fn limit_at(buildings: [Building], outdoor: Outdoor) -> Limit {
       and not laws.gets_enough_heat(building, outdoor, ((result.supply else 121) - 1) * 100)
   }
 
-  claim (result.set_by is none) == (result.supply == min_supply)
-
-  var hottest = min_supply * 100
-  var set_by: Building? = none
-  for at, building in buildings {
-    invariant min_supply * 100 <= hottest <= max_supply * 100
-
-    // The buildings so far are all warm from `hottest` up, and not below it.
-    invariant every supply: Supply {
-      all_get_enough_heat(buildings[..at], outdoor, supply) == (supply * 100 >= hottest)
+  // It needs the hottest water, so whatever heats it heats them all, even past the plant's range.
+  claim if result.set_by is some(blamed) {
+    every building in buildings {
+      every supply: Needed {
+        if laws.gets_enough_heat(blamed, outdoor, supply) {
+          laws.gets_enough_heat(building, outdoor, supply)
+        }
+      }
     }
-
-    needed = heat.supply_needed(building, outdoor)
-      else return Limit { outdoor, supply: none, set_by: building }
-    if needed > hottest { (hottest, set_by) = (needed, building) }
   }
 
-  Limit { outdoor, supply: hottest.ceil_div(100), set_by }
+  claim (result.set_by is none) == (result.supply == min_supply)
+
+  var hottest: Needed = min_supply * 100
+  var set_by: Building? = none
+  for at, building in buildings {
+    invariant hottest >= min_supply * 100 and (set_by is none) == (hottest == min_supply * 100)
+    invariant every earlier in buildings[..at] { heat.supply_needed(earlier, outdoor) <= hottest }
+    invariant if set_by is some(blamed) {
+      buildings.has(blamed) and heat.supply_needed(blamed, outdoor) == hottest
+    }
+
+    // One try rules out most buildings, which saves solving for their need.
+    if not heat.stays_warm(building, outdoor, hottest) {
+      (hottest, set_by) = (heat.supply_needed(building, outdoor), building)
+    }
+  }
+
+  Limit { outdoor, supply: Supply.of(hottest.ceil_div(100)), set_by }
 }
 
 // The curve that follows these limits, or none if there's a degree at which nothing works.

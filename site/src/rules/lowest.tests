@@ -38,3 +38,16 @@ test "the lowest curve is accepted, and fails wherever it's lowered" (sizes: [(u
   expect short_degrees(buildings, lowered)
     == outdoors.filter(it => curve.supply_at(it) > min_supply)
 }
+
+test "of two buildings that can't be heated, the one that needs hotter water is named" {
+  // By the closed form, they need 158.6 °C and 196.9 °C.
+  short = Building { ..narrow_pipe, max_flow: 0.65 }
+  starved = Building { ..narrow_pipe, id: 3, max_flow: 0.5 }
+  buildings = each([short, starved], [starved, short])
+  expect limit_at(buildings, -20) == Limit { outdoor: -20, supply: none, set_by: starved }
+}
+
+test "of two buildings that need the same, the first is named" {
+  first = Building { ..textbook, max_flow: each(8.6, 0.5) }
+  expect limit_at([first, Building { ..first, id: 2 }], -20).set_by == first
+}

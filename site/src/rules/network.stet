@@ -2,7 +2,7 @@
 import json { Json }
 import ./building { Building }
 import ./curve { Curve }
-import ./heat
+import ./heat { Running }
 import ./units { Hundredths, Outdoor, Supply, outdoors }
 import ./winter { Winter }
 
@@ -23,81 +23,59 @@ pub data Mixed { flow: Int, returning: Hundredths }
 
 // With no buildings nothing cools the water, so it comes back as it left.
 pub fn mix(buildings: [Building], outdoor: Outdoor, supply: Supply) -> Mixed {
+  spec runs = buildings.map(building => heat.solve(building, outdoor, supply))
+
   // Every building's water counts, warm or cold, in proportion to its flow. The mean is rounded up.
-  claim result.flow == total_flow(buildings, outdoor, supply)
-  claim if buildings.is_empty() {
-    result.returning == supply * 100
-  } else {
-    result.returning == total_warmth(buildings, outdoor, supply).ceil_div(result.flow)
-  }
+  claim result.flow == total_flow(runs)
+  claim result.returning
+    == if runs.is_empty() { supply * 100 } else { total_warmth(runs).ceil_div(result.flow) }
 
   // Mixing neither heats the water nor cools it.
   claim result.returning <= supply * 100
-  claim buildings.is_empty() or any building in buildings {
-    heat.solve(building, outdoor, supply).returning >= result.returning
-  }
-
-  claim buildings.is_empty() or any building in buildings {
-    heat.solve(building, outdoor, supply).returning <= result.returning
-  }
+  claim runs.is_empty() or any run in runs { run.returning >= result.returning }
+  claim runs.is_empty() or any run in runs { run.returning <= result.returning }
 
   var flow = 0, cooling = 0
   for at, building in buildings {
-    invariant flow == total_flow(buildings[..at], outdoor, supply) >= at
-    invariant cooling == flow * supply * 100 - total_warmth(buildings[..at], outdoor, supply) >= 0
+    invariant flow == total_flow(runs[..at]) >= at
+    invariant cooling == flow * supply * 100 - total_warmth(runs[..at]) >= 0
 
     running = heat.solve(building, outdoor, supply)
+    prove running == runs[at]
     flow += running.flow
     cooling += running.flow * (supply * 100 - running.returning)
   }
 
   returning = supply * 100 - if flow == 0 { 0 } else { cooling / flow }
   prove if flow > 0 {
-    flow * (returning - 1) < total_warmth(buildings, outdoor, supply) <= flow * returning
+    flow * (returning - 1) < total_warmth(runs) <= flow * returning
   }
 
-  proof mean_is_within_the_returns(buildings, outdoor, supply, returning)
-  proof mean_is_within_the_returns(buildings, outdoor, supply, returning - 1)
+  proof mean_is_within_the_returns(runs, returning)
+  proof mean_is_within_the_returns(runs, returning - 1)
   Mixed { flow, returning }
 }
 
-pub spec fn total_flow(buildings: [Building], outdoor: Outdoor, supply: Supply) -> Int {
-  buildings.sum(building => heat.solve(building, outdoor, supply).flow)
-}
+pub spec fn total_flow(runs: [Running]) -> Int { runs.sum(run => run.flow) }
 
-// Each building's flow times its return, added up.
-pub spec fn total_warmth(buildings: [Building], outdoor: Outdoor, supply: Supply) -> Int {
-  buildings.sum(building => {
-    running = heat.solve(building, outdoor, supply)
-    running.flow * running.returning
-  })
-}
+pub spec fn total_warmth(runs: [Running]) -> Int { runs.sum(run => run.flow * run.returning) }
 
 // If every return is on one side of `level`, so is their mean.
-proof fn mean_is_within_the_returns(
-  buildings: [Building],
-  outdoor: Outdoor,
-  supply: Supply,
-  level: Int,
-) {
-  spec flow = total_flow(buildings, outdoor, supply)
-  spec warmth = total_warmth(buildings, outdoor, supply)
-
-  claim if every it in buildings { heat.solve(it, outdoor, supply).returning <= level } {
-    warmth <= flow * level
+proof fn mean_is_within_the_returns(runs: [Running], level: Int) {
+  claim if every run in runs { run.returning <= level } {
+    total_warmth(runs) <= total_flow(runs) * level
   }
 
-  claim if every it in buildings { heat.solve(it, outdoor, supply).returning > level } {
-    warmth >= flow * (level + 1)
+  claim if every run in runs { run.returning > level } {
+    total_warmth(runs) >= total_flow(runs) * (level + 1)
   }
 
-  if buildings.last() is some(last) {
-    running = heat.solve(last, outdoor, supply)
-    mean_is_within_the_returns(buildings[..buildings.size - 1], outdoor, supply, level)
-    if running.returning <= level {
-      mul_monotonic(running.returning, level, running.flow)
+  if runs.last() is some(last) {
+    mean_is_within_the_returns(runs[..runs.size - 1], level)
+    if last.returning <= level {
+      mul_monotonic(last.returning, level, last.flow)
     } else {
-      mul_monotonic(level + 1, running.returning, running.flow)
+      mul_monotonic(level + 1, last.returning, last.flow)
     }
   }
 }

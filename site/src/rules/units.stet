@@ -17,4 +17,10 @@ pub type Supply = Int where min_supply <= it <= max_supply, "Give a whole number
 // A temperature that was solved for, in hundredths of a degree, so 2150 is 21.5 °C.
 pub type Hundredths = Int where coldest * 100 <= it <= max_supply * 100
 
+// No building that can be entered needs water this hot. The worst needs about 432,000 °C.
+pub const beyond_any_need = 500_000 * 100
+
+// The same hundredths, for a supply that a building would need, even if no plant could send it.
+pub type Needed = Int where coldest * 100 <= it <= beyond_any_need
+
 pub fn nearest_supply(degrees: Int) -> Supply { degrees.clamp(min_supply, max_supply) }

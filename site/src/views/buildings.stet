@@ -29,9 +29,6 @@ Row is fields.Fields
 
 type Form = closed | adding | editing(Building)
 
-// A building that no supply can heat sorts above all the others.
-const out_of_reach = max_supply * 100 + 1
-
 // A list that's no longer than this fits on any size of page, so it needs no footer.
 const short_list = 10
 
@@ -133,7 +130,7 @@ fn solved(building: Building, outdoor: Outdoor, supply: Supply) -> Row {
     radiators: building.radiators,
     max_flow: building.max_flow,
     room: building.room,
-    needed: heat.supply_needed(building, outdoor) else out_of_reach,
+    needed: heat.supply_needed(building, outdoor),
     flow: running.flow,
     returning: running.returning,
     is_warm: running.is_warm,
@@ -142,6 +139,6 @@ fn solved(building: Building, outdoor: Outdoor, supply: Supply) -> Row {
 
 // This rounds up, so that the figure shown is always enough.
 fn supply_needed(needed: Int) -> Text {
-  if needed == out_of_reach { return "over {max_supply} °C" }
+  if needed > max_supply * 100 { return "over {max_supply} °C" }
   words.to_a_tenth(needed.ceil_div(10) * 10)
 }

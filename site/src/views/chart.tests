@@ -1,5 +1,7 @@
 import test_tabs { BrowserTab, css }
 import ../helpers { drawn_curve, open_network, verdict }
+import ../rules/building { Building }
+import ../rules/examples { narrow_pipe }
 
 with test_tabs
 
@@ -31,6 +33,14 @@ test "a curve that's too cool names who's cold, and marks each degree" {
   expect verdict(tab) == ["Not accepted", "Too cool for Narrow at −20 to −14 °C."]
   expect tab.count(css("rect.short")) == 7
   expect of_column(tab, -19, ".short", "height") == 4
+}
+
+test "where two buildings can't be heated, the strip names the one that needs hotter water" {
+  tab = open_network(buildings: [
+    Building { ..narrow_pipe, id: 1, name: "Short", max_flow: 0.65 },
+    Building { ..narrow_pipe, id: 2, name: "Starved", max_flow: 0.5 },
+  ])
+  expect tab.texts(css(".limit-strip li")) == ["Starved"]
 }
 
 test "the strip of hours peaks at the winter's middle" {
