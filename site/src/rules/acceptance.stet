@@ -9,6 +9,13 @@ pub spec fn all_get_enough_heat(buildings: [Building], outdoor: Int, supply: Int
   every building in buildings { laws.gets_enough_heat(building, outdoor, supply * 100) }
 }
 
+// Every building gets enough heat from this curve at every checked degree.
+pub spec fn heats_all(buildings: [Building], curve: Curve) -> Bool {
+  every outdoor: Outdoor {
+    all_get_enough_heat(buildings, outdoor, curve.supply_at(outdoor))
+  }
+}
+
 // The outdoor degrees at which some building is short of heat, coldest first.
 pub fn short_degrees(buildings: [Building], curve: Curve) -> List<Outdoor> {
   claim every outdoor: Outdoor {
@@ -26,9 +33,7 @@ pub fn short_degrees(buildings: [Building], curve: Curve) -> List<Outdoor> {
 
 // The curve's point for each outdoor degree, or none if the curve isn't accepted.
 pub fn accepted_points(buildings: [Building], curve: Curve) -> List<Point>? {
-  claim (result is not none) == every outdoor: Outdoor {
-    all_get_enough_heat(buildings, outdoor, curve.supply_at(outdoor))
-  }
+  claim (result is not none) == heats_all(buildings, curve)
 
   claim if result is some(points) {
     points.size == 36 and every i, point in points {

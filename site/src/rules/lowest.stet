@@ -1,10 +1,10 @@
 // Finds the lowest workable curve, and the building that holds it up at each outdoor degree.
-import ./acceptance { all_get_enough_heat }
+import ./acceptance { all_get_enough_heat, heats_all }
 import ./building { Building }
 import ./curve { Curve }
 import ./heat
 import ./laws
-import ./units { Needed, Outdoor, Supply, min_supply, outdoors }
+import ./units { Needed, Outdoor, Supply, coldest, min_supply, outdoors }
 
 pub data Limit {
   key outdoor: Outdoor,
@@ -15,37 +15,49 @@ pub data Limit {
   set_by: Building?,
 }
 
+// A supply works if it's at or above the limit, and not otherwise.
+pub spec fn is_lowest(limit: Limit, buildings: [Building]) -> Bool {
+  every supply: Supply {
+    all_get_enough_heat(buildings, limit.outdoor, supply)
+      == (limit.supply is some(lowest) and supply >= lowest)
+  }
+}
+
+// The building that's blamed really does go cold just below the limit. It needs the hottest water,
+// so whatever heats it heats them all, even past the plant's range.
+pub spec fn blames_rightly(limit: Limit, buildings: [Building]) -> Bool {
+  blamed = limit.set_by else return limit.supply == min_supply
+  limit.supply != min_supply
+    and buildings.has(blamed)
+    and not laws.gets_enough_heat(blamed, limit.outdoor, ((limit.supply else 121) - 1) * 100)
+    and every building in buildings {
+      every supply: Needed {
+        if laws.gets_enough_heat(blamed, limit.outdoor, supply) {
+          laws.gets_enough_heat(building, limit.outdoor, supply)
+        }
+      }
+    }
+}
+
+// There's a limit for each checked degree, coldest first, and each is the lowest that works.
+pub spec fn are_limits_of(found: [Limit], buildings: [Building]) -> Bool {
+  found.size == 36
+    and every i, limit in found { limit.outdoor == i - 20 and is_lowest(limit, buildings) }
+}
+
 pub fn limits(buildings: [Building]) -> List<Limit> {
+  claim never panics
+  claim are_limits_of(result, buildings)
+  claim every limit in result { blames_rightly(limit, buildings) }
+
   outdoors.map(outdoor => limit_at(buildings, outdoor))
 }
 
 pub fn limit_at(buildings: [Building], outdoor: Outdoor) -> Limit {
+  claim never panics
   claim result.outdoor == outdoor
-
-  // A supply works if it's at or above the limit, and not otherwise.
-  claim every supply: Supply {
-    all_get_enough_heat(buildings, outdoor, supply)
-      == (result.supply is some(lowest) and supply >= lowest)
-  }
-
-  // The building that's blamed really does go cold just below the limit.
-  claim if result.set_by is some(building) {
-    buildings.has(building)
-      and not laws.gets_enough_heat(building, outdoor, ((result.supply else 121) - 1) * 100)
-  }
-
-  // It needs the hottest water, so whatever heats it heats them all, even past the plant's range.
-  claim if result.set_by is some(blamed) {
-    every building in buildings {
-      every supply: Needed {
-        if laws.gets_enough_heat(blamed, outdoor, supply) {
-          laws.gets_enough_heat(building, outdoor, supply)
-        }
-      }
-    }
-  }
-
-  claim (result.set_by is none) == (result.supply == min_supply)
+  claim is_lowest(result, buildings)
+  claim blames_rightly(result, buildings)
 
   var hottest: Needed = min_supply * 100
   var set_by: Building? = none
@@ -67,17 +79,52 @@ pub fn limit_at(buildings: [Building], outdoor: Outdoor) -> Limit {
 
 // The curve that follows these limits, or none if there's a degree at which nothing works.
 pub fn curve_along(found: [Limit]) -> Curve? {
-  supplies = found.filter_map(limit => limit.supply)
-  if supplies.size != outdoors.size { return none }
+  require found.size == outdoors.size
+  claim (result is none) == any limit in found { limit.supply is none }
+  claim if result is some(curve) {
+    every outdoor: Outdoor { found[outdoor - coldest].supply == curve.supply_at(outdoor) }
+  }
+
+  var supplies = List<Supply>()
+  for limit in found { supplies.push(try limit.supply) }
   Curve.through(supplies)
+}
+
+// What "Drop to lowest" promises, whatever other curve it's compared with.
+pub proof fn lowest_curve_is_lowest(buildings: [Building], other: Curve) {
+  spec lowest = curve_along(limits(buildings))
+
+  // It leaves nobody cold.
+  claim if lowest is some(curve) { heats_all(buildings, curve) }
+
+  // If any curve leaves nobody cold, there is a lowest one, and it's nowhere above that curve.
+  claim if heats_all(buildings, other) {
+    lowest is some(curve)
+      and every outdoor: Outdoor { curve.supply_at(outdoor) <= other.supply_at(outdoor) }
+  }
 }
 
 // A run of outdoor degrees over which one building sets the limit.
 pub data Stretch { key from: Outdoor, to: Outdoor, building: Building }
 
 pub fn stretches(found: [Limit]) -> List<Stretch> {
+  require found.map(limit => limit.outdoor) == outdoors
+
+  // A stretch covers only degrees whose limit its building sets, and each of those is covered once.
+  claim every run in result { is_set_by_one(run, found) }
+  claim every i in 1..result.size { result[i - 1].to < result[i].from }
+  claim every limit in found {
+    limit.set_by is none or any run in result { run.from <= limit.outdoor <= run.to }
+  }
+
   var runs = List<Stretch>()
-  for limit in found {
+  for at, limit in found {
+    invariant every run in runs { run.to < at - 20 and is_set_by_one(run, found) }
+    invariant every i in 1..runs.size { runs[i - 1].to < runs[i].from }
+    invariant every done in found[..at] {
+      done.set_by is none or any run in runs { run.from <= done.outdoor <= run.to }
+    }
+
     building = limit.set_by else continue
     if runs.last() is some(run) and run.building.id == building.id and run.to == limit.outdoor - 1 {
       runs[runs.size - 1].to = limit.outdoor
@@ -87,4 +134,10 @@ pub fn stretches(found: [Limit]) -> List<Stretch> {
   }
 
   runs
+}
+
+pub spec fn is_set_by_one(run: Stretch, found: [Limit]) -> Bool {
+  run.from <= run.to and every limit in found {
+    if run.from <= limit.outdoor <= run.to { limit.set_by?.id == run.building.id }
+  }
 }
