@@ -45,6 +45,33 @@ proof fn hotter_pair(building: Building, outdoor: Int, cooler: Int, hotter: Int)
   }
 }
 
+// A building that gets enough heat still does with bigger radiators.
+pub proof fn bigger_radiators_are_never_worse(
+  before: Building,
+  after: Building,
+  outdoor: Int,
+  supply: Int,
+) {
+  require after == Building { ..before, radiators: after.radiators },
+    before.radiators <= after.radiators
+  claim if gets_enough_heat(before, outdoor, supply) { gets_enough_heat(after, outdoor, supply) }
+
+  flow = before.max_flow.units * 10
+  smaller = before.radiators.units * 100
+  bigger = after.radiators.units * 100
+  cubes_keep_order(smaller, bigger)
+  prove every returning in 0..supply {
+    if heats(before, outdoor, flow, supply, returning) {
+      heats(after, outdoor, flow, supply, returning)
+    }
+  } by {
+    warmth = (supply - before.room * 100) * (returning - before.room * 100)
+    mul_nonnegative(supply - before.room * 100, returning - before.room * 100)
+    mul_nonnegative(warmth, warmth)
+    mul_monotonic(smaller * smaller * smaller, bigger * bigger * bigger, warmth * warmth)
+  }
+}
+
 // Even the largest demand, on the least flow and the smallest radiators, has a supply that heats
 // it.
 pub proof fn some_supply_is_enough(building: Building, outdoor: Outdoor) {

@@ -9,6 +9,12 @@ test "the upgrade that lowers the curve furthest comes first" {
     == [textbook, Building { ..narrow_pipe, radiators: 300 }]
 }
 
+test "the largest drop needn't be the first" {
+  // By the closed form, the limit falls by 1 at 1 °C, and by 3 at 10 and 15 °C.
+  found = ranked([Building { ..textbook, radiators: 80 }, narrow_pipe], 50)
+  expect found.filter(it => it.id == 1).map(it => (it.total_drop, it.largest_drop)) == [(28, 3)]
+}
+
 test "neither of two twins lowers the curve alone" {
   expect ranked([textbook, Building { ..textbook, id: 2 }], 100).is_empty()
 }
@@ -40,7 +46,7 @@ test "no building that was skipped would have lowered the curve" (
   listed = ranked(buildings, percent).map(upgrade => upgrade.id)
   now = lowest.limits(buildings).map(limit => limit.supply)
   for building in buildings {
-    after = lowest.limits(replacing(buildings, enlarged(building, percent)))
+    after = lowest.limits(replacing(buildings, building, enlarged(building, percent)))
     expect listed.has(building.id) == (after.map(limit => limit.supply) != now)
   }
 }
