@@ -1,6 +1,7 @@
 // A page for finding how cool a district heating network can run.
 import widgets/toasts
 import widgets/tooltips
+import ./rules/acceptance
 import ./state
 import ./views/commands { CurveButtons, ExportButton, HistoryButtons }
 import ./views/chart { Chart }
@@ -8,8 +9,16 @@ import ./views/buildings { Buildings }
 import ./views/losses { Losses }
 import ./views/method { Method }
 import ./views/ranking { Ranking }
+import ./views/sheet_buttons
 import ./views/street { Street }
 import ./views/verdict { Verdict }
+
+// No handler can save a curve for the plant, other than a file that passed the check.
+claim before commands.download_curve(text) {
+  any acceptance.export_file(_, _) returned some(file) { file == text }
+}
+
+claim never uses Files.download except [commands.download_curve, sheet_buttons.download_buildings]
 
 view Page() {
   <div class="page" on.keydown={commands.press(event)}>

@@ -32,8 +32,9 @@ pub live is_save_unreadable = @saved.is_unreadable
 pub live can_undo = @history.can_undo()
 pub live can_redo = @history.can_redo()
 
-pub live short_degrees = acceptance.short_degrees(@buildings, @shown_curve)
-pub live is_accepted = @short_degrees.is_empty() and not @buildings.is_empty()
+pub live checked = acceptance.check(@buildings, @shown_curve)
+pub live short_degrees = @checked.short_degrees
+pub live is_accepted = @checked.is_accepted
 pub live limits = lowest.limits(@buildings)
 pub live lowest_curve = lowest.curve_along(@limits)
 pub live degrees = network.run_winter(@buildings, @shown_curve, @pipes, @winter)

@@ -3,7 +3,8 @@ import ./building { Building }
 import ./curve { Curve, Point }
 import ./heat
 import ./laws
-import ./units { Outdoor, coldest, mildest, outdoors }
+import ./lemmas
+import ./units { Outdoor, coldest, max_supply, mildest, outdoors }
 
 pub spec fn all_get_enough_heat(buildings: [Building], outdoor: Int, supply: Int) -> Bool {
   every building in buildings { laws.gets_enough_heat(building, outdoor, supply * 100) }
@@ -16,11 +17,49 @@ pub spec fn heats_all(buildings: [Building], curve: Curve) -> Bool {
   }
 }
 
+// What the page says of a curve: whether it's accepted, and if not, when it's too cool and for
+// whom.
+pub data Check { is_accepted: Bool, short_degrees: List<Outdoor>, cold: List<Building> }
+
+// With no buildings there's nothing to check a curve against, so it isn't accepted.
+pub fn check(buildings: [Building], curve: Curve) -> Check {
+  claim result.is_accepted == (not buildings.is_empty() and heats_all(buildings, curve))
+  claim result.short_degrees == short_degrees(buildings, curve)
+  claim every building: Building {
+    result.cold.has(building)
+      == (buildings.has(building) and any outdoor: Outdoor {
+        not laws.gets_enough_heat(building, outdoor, curve.supply_at(outdoor) * 100)
+      })
+  }
+
+  short = short_degrees(buildings, curve)
+  cold = buildings.filter(building => short.any(outdoor => {
+    not heat.stays_warm(building, outdoor, curve.supply_at(outdoor) * 100)
+  }))
+
+  Check { is_accepted: short.is_empty() and not buildings.is_empty(), short_degrees: short, cold }
+}
+
+// The buildings that even the plant's hottest water leaves cold at some degree.
+pub fn out_of_reach(buildings: [Building]) -> List<Building> {
+  claim every building: Building {
+    result.has(building)
+      == (buildings.has(building)
+        and any outdoor: Outdoor { not laws.gets_enough_heat(building, outdoor, 12_000) })
+  } by {
+    lemmas.coldest_is_hardest(building, 12_000)
+  }
+
+  buildings.filter(building => not heat.stays_warm(building, coldest, max_supply * 100))
+}
+
 // The outdoor degrees at which some building is short of heat, coldest first.
 pub fn short_degrees(buildings: [Building], curve: Curve) -> List<Outdoor> {
   claim every outdoor: Outdoor {
     result.has(outdoor) == not all_get_enough_heat(buildings, outdoor, curve.supply_at(outdoor))
   }
+
+  claim every i in 1..result.size { result[i - 1] < result[i] }
 
   var short = List<Outdoor>()
   for outdoor in coldest..=mildest {
@@ -33,7 +72,7 @@ pub fn short_degrees(buildings: [Building], curve: Curve) -> List<Outdoor> {
 
 // The curve's point for each outdoor degree, or none if the curve isn't accepted.
 pub fn accepted_points(buildings: [Building], curve: Curve) -> List<Point>? {
-  claim (result is not none) == heats_all(buildings, curve)
+  claim (result is not none) == (not buildings.is_empty() and heats_all(buildings, curve))
 
   claim if result is some(points) {
     points.size == 36 and every i, point in points {
@@ -46,7 +85,7 @@ pub fn accepted_points(buildings: [Building], curve: Curve) -> List<Point>? {
     every point in points { all_get_enough_heat(buildings, point.outdoor, point.supply) }
   }
 
-  if not short_degrees(buildings, curve).is_empty() { return none }
+  if not check(buildings, curve).is_accepted { return none }
   outdoors.map(outdoor => Point { outdoor, supply: curve.supply_at(outdoor) })
 }
 

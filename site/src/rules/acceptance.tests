@@ -20,3 +20,8 @@ test "the file has a whole number for each degree" {
   expect lines[..3] == ["outdoor_c,supply_c", "-20,100", "-19,98"]
   expect lines[36] == "15,50"
 }
+
+test "with no buildings to check it against, a curve is neither accepted nor exported" {
+  expect not check([], Curve.straight(100, 50)).is_accepted
+  expect export_file([], Curve.straight(100, 50)) is none
+}

@@ -4,7 +4,7 @@ import ./laws {
   can_hold, gets_enough_heat, heat_lost, heat_lost_at, heats, holds_at, is_throttled,
   radiators_give, radiators_give_at, water_carries,
 }
-import ./units { Needed, Outdoor, beyond_any_need }
+import ./units { Needed, Outdoor, beyond_any_need, coldest }
 
 // If a building gets enough heat from some supply, it does from every hotter one.
 pub proof fn hotter_is_never_worse(building: Building, outdoor: Int, supply: Int) {
@@ -42,6 +42,24 @@ proof fn hotter_pair(building: Building, outdoor: Int, cooler: Int, hotter: Int)
       hotter,
       returning,
     )
+  }
+}
+
+// A supply that heats a building on the coldest day heats it on every other.
+pub proof fn coldest_is_hardest(building: Building, supply: Int) {
+  claim every outdoor: Outdoor {
+    if gets_enough_heat(building, coldest, supply) { gets_enough_heat(building, outdoor, supply) }
+  } by {
+    flow = building.max_flow.units * 10
+    less = heat_lost(building, outdoor)
+    more = heat_lost(building, coldest)
+    prove 0 <= less <= more
+    cubes_keep_order(less, more)
+    prove every returning in 0..supply {
+      if heats(building, coldest, flow, supply, returning) {
+        heats(building, outdoor, flow, supply, returning)
+      }
+    }
   }
 }
 

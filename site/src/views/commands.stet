@@ -32,10 +32,11 @@ pub view HistoryButtons() {
   </button>
 }
 
+fn download_curve(text: Str) { Files.download(File([text], "heating-curve.csv")) }
+
 pub view ExportButton() {
   fn download() {
-    text = acceptance.export_file(state.buildings, state.shown_curve) else return
-    Files.download(File([text], "heating-curve.csv"))
+    download_curve(acceptance.export_file(state.buildings, state.shown_curve) else return)
   }
 
   <button

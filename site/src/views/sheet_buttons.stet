@@ -15,12 +15,13 @@ pub view SheetButtons() {
   >
     <Icon name={icons.upload}/>"Open CSV"
   </uploads.FileButton>
-  <button
-    class="ghost"
-    on.click={Files.download(File([sheet.write(state.buildings)], "buildings.csv"))}
-  >
+  <button class="ghost" on.click={download_buildings()}>
     <Icon name={icons.download}/>"Save CSV"
   </button>
+}
+
+fn download_buildings() {
+  Files.download(File([sheet.write(state.buildings)], "buildings.csv"))
 }
 
 action open(file: File) {

@@ -1,22 +1,13 @@
 // Says whether the curve is accepted, and if not, who goes cold and when.
 import icons { Icon }
-import ../rules/heat
-import ../rules/units { coldest, max_supply }
+import ../rules/acceptance
+import ../rules/units { max_supply }
 import ../state
 import ./words
 
-live cold_names = state.buildings
-  .filter(building => state.short_degrees.any(outdoor => {
-    not heat.stays_warm(building, outdoor, state.shown_curve.supply_at(outdoor) * 100)
-  }))
-  .map(building => building.name)
-
+live cold_names = state.checked.cold.map(building => building.name)
 live unworkable = state.limits.filter(limit => limit.supply is none).map(limit => limit.outdoor)
-
-// The coldest degree is the hardest for every building.
-live out_of_reach_names = state.buildings
-  .filter(building => not heat.stays_warm(building, coldest, max_supply * 100))
-  .map(building => building.name)
+live out_of_reach_names = acceptance.out_of_reach(state.buildings).map(building => building.name)
 
 pub view Verdict() {
   <div class="verdict" class.accepted={state.is_accepted} role="status">
