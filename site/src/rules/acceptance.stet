@@ -23,6 +23,8 @@ pub data Check { is_accepted: Bool, short_degrees: List<Outdoor>, cold: List<Bui
 
 // With no buildings there's nothing to check a curve against, so it isn't accepted.
 pub fn check(buildings: [Building], curve: Curve) -> Check {
+  claim never panics
+  claim terminates
   claim result.is_accepted == (not buildings.is_empty() and heats_all(buildings, curve))
   claim result.short_degrees == short_degrees(buildings, curve)
   claim every building: Building {
@@ -42,6 +44,8 @@ pub fn check(buildings: [Building], curve: Curve) -> Check {
 
 // The buildings that even the plant's hottest water leaves cold at some degree.
 pub fn out_of_reach(buildings: [Building]) -> List<Building> {
+  claim never panics
+  claim terminates
   claim every building: Building {
     result.has(building)
       == (buildings.has(building)
@@ -91,6 +95,8 @@ pub fn accepted_points(buildings: [Building], curve: Curve) -> List<Point>? {
 
 // The accepted points as CSV. There's no file for a curve that isn't accepted.
 pub fn export_file(buildings: [Building], curve: Curve) -> Text? {
+  claim never panics
+  claim terminates
   claim match accepted_points(buildings, curve) {
     some(points) =>
       result is some(text) and text.bytes == "outdoor_c,supply_c\n".bytes + rows(points)

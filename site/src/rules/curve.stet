@@ -58,6 +58,8 @@ pub fn Curve.can_remove(self, outdoor: Outdoor) -> Bool {
 
 // Moves the point at this outdoor temperature, or adds one there.
 pub fn Curve.with_point(take self, point: Point) -> Curve {
+  claim never panics
+  claim terminates
   claim result.points.has(point)
   claim result.supply_at(point.outdoor) == point.supply
 
@@ -74,6 +76,8 @@ pub fn Curve.with_point(take self, point: Point) -> Curve {
 }
 
 pub fn Curve.without_point(self, outdoor: Outdoor) -> Curve {
+  claim never panics
+  claim terminates
   claim every other: Point {
     is_kept = other.outdoor != outdoor or outdoor == coldest or outdoor == mildest
     result.points.has(other) == (@points.has(other) and is_kept)
@@ -87,6 +91,8 @@ pub fn Curve.without_point(self, outdoor: Outdoor) -> Curve {
 
 // Raises or lowers every point, as far as the plant can go.
 pub fn Curve.shifted(self, degrees: i8) -> Curve {
+  claim never panics
+  claim terminates
   claim result.points.size == @points.size and every i, point in result.points {
     point.outdoor == @points[i].outdoor
       and point.supply == min(max(@points[i].supply + degrees, 30), 120)

@@ -47,6 +47,7 @@ pub spec fn are_limits_of(found: [Limit], buildings: [Building]) -> Bool {
 
 pub fn limits(buildings: [Building]) -> List<Limit> {
   claim never panics
+  claim terminates
   claim are_limits_of(result, buildings)
   claim every limit in result { blames_rightly(limit, buildings) }
 
@@ -80,6 +81,8 @@ pub fn limit_at(buildings: [Building], outdoor: Outdoor) -> Limit {
 // The curve that follows these limits, or none if there's a degree at which nothing works.
 pub fn curve_along(found: [Limit]) -> Curve? {
   require found.size == outdoors.size
+  claim never panics
+  claim terminates
   claim (result is none) == any limit in found { limit.supply is none }
   claim if result is some(curve) {
     every outdoor: Outdoor { found[outdoor - coldest].supply == curve.supply_at(outdoor) }

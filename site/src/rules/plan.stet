@@ -17,14 +17,31 @@ pub data Plan {
 pub Plan is Json
 
 // An id that no building in the plan has.
-pub fn Plan.next_id(self) -> Int { (@buildings.map(building => building.id).max() else 0) + 1 }
+pub fn Plan.next_id(self) -> Int {
+  claim every building in @buildings { building.id != result }
+
+  (@buildings.map(building => building.id).max() else 0) + 1
+}
 
 // Replaces the building that has this id, or adds it if there's none.
 pub fn Plan.put(edit self, building: Building) {
+  claim @buildings.has(building)
+  claim every other: Building {
+    if other.id != building.id { @buildings.has(other) == (old @buildings).has(other) }
+  }
+
+  claim @buildings.all_distinct(it => it.id)
+  claim identical(self, Plan { ..old self, buildings: @buildings })
+
   match @buildings.find_where(other => other.id == building.id) {
     some(at) => @buildings[at] = building
     none => @buildings.push(building)
   }
 }
 
-pub fn Plan.remove(edit self, id: Int) { @buildings.retain(building => building.id != id) }
+pub fn Plan.remove(edit self, id: Int) {
+  claim @buildings == (old @buildings).filter(building => building.id != id)
+  claim identical(self, Plan { ..old self, buildings: @buildings })
+
+  @buildings.retain(building => building.id != id)
+}

@@ -77,6 +77,8 @@ pub spec fn is_upgrade_of(
 // The upgrades that lower the curve at all, best first. Making a degree workable counts for more
 // than any drop.
 pub fn ranked(buildings: [Building], percent: Percent) -> List<Upgrade> {
+  claim never panics
+  claim terminates
   claim every i in 1..result.size {
     result[i - 1].rescued > result[i].rescued
       or (result[i - 1].rescued == result[i].rescued
