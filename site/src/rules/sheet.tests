@@ -14,3 +14,14 @@ test "one impossible cell fails the file" {
   text = "name,demand_kw,radiators_kw,max_flow_m3h\nA,100,100,8.6\nB,100,100,0\n"
   expect read(text) fails csv.RecordError { line: 3, column: "max_flow_m3h", .. }
 }
+
+test "any district reads back as it was written" (entered: List<Building>) {
+  // The form and the reader both trim a name, and a file numbers its buildings afresh.
+  buildings = List.filled_by(entered.size, i => Building {
+    ..entered[i],
+    id: i + 1,
+    name: entered[i].name.trim(),
+  })
+
+  expect read(write(buildings)) == buildings
+}
