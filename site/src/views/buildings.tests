@@ -1,5 +1,7 @@
 import test_tabs { BrowserTab, css, open_tab }
 import ../helpers { open_network, verdict }
+import ../rules/building { Building }
+import ../rules/examples { narrow_pipe }
 
 with test_tabs
 
@@ -25,6 +27,34 @@ test "the table has what was entered, and what was solved at the chosen degree" 
     ["1.75 m³/h", "1.25 m³/h"],
     ["50.9 °C", "30.9 °C"],
   ]
+}
+
+test "the solved columns follow the chosen degree" {
+  tab = open_network()
+  tab.type("Outdoor temperature", "5")
+
+  // They need 45.79 and 48.54 °C, and return 32.92 and 24.57 °C.
+  expect [6, 7, 8].map(column => cells(tab, column))
+    == [["45.8 °C", "48.6 °C"], ["1.04 m³/h", "0.82 m³/h"], ["32.9 °C", "24.5 °C"]]
+}
+
+test "a need that's just over the plant's hottest isn't shown as a figure" {
+  // They need 119.32 and 120.21 °C.
+  tab = open_network(buildings: [
+    Building { ..narrow_pipe, id: 1, max_flow: 0.95 },
+    Building { ..narrow_pipe, id: 2, max_flow: 0.94 },
+  ])
+  tab.type("Outdoor temperature", "-20")
+  expect cells(tab, 6) == ["119.4 °C", "over 120 °C"]
+}
+
+test "each field of the form is saved as it was typed" {
+  tab = open_network(buildings: [])
+  tab.click("Add a building")
+  fill_in(tab, ["Depot", "50.5", "60", "2.25", "17"])
+  tab.click("Save")
+  expect [1, 2, 3, 4, 5].flat_map(column => cells(tab, column))
+    == ["Depot", "50.5 kW", "60 kW", "2.25 m³/h", "17 °C"]
 }
 
 test "a building that's added is checked at once, and is kept" {

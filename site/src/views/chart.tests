@@ -35,6 +35,22 @@ test "a curve that's too cool names who's cold, and marks each degree" {
   expect of_column(tab, -19, ".short", "height") == 4
 }
 
+test "every cold building is named, and only a point that's too cool is marked" {
+  // Narrow is short at 0 °C, where it needs 57.02 °C, and from 4 °C. Textbook is from 11 °C.
+  tab = open_network(curve: Curve.straight(95, 30))
+  expect verdict(tab)[1] == "Too cool for Textbook and Narrow at 0 °C and 4 to 15 °C."
+  expect tab.texts(css(".handle.short")) == ["30°"]
+}
+
+test "a degree at which nothing works is marked up to the top of the chart" {
+  // It needs 120.2 °C at -20 °C, and 117.8 °C at -19 °C.
+  starved = Building { ..narrow_pipe, max_flow: 0.94 }
+  tab = open_network(buildings: [starved], curve: Curve.straight(120, 120))
+  expect verdict(tab) == ["No curve can work", "Even 120 °C is too cool for Narrow at −20 °C."]
+  expect tab.count(css(".plot g.unworkable")) == 1 and tab.count(css("rect.short")) == 1
+  expect of_column(tab, -20, ".short", "y") == -125
+}
+
 test "where two buildings can't be heated, the strip names the one that needs hotter water" {
   tab = open_network(buildings: [
     Building { ..narrow_pipe, id: 1, name: "Short", max_flow: 0.65 },

@@ -22,3 +22,7 @@ test "a curve can't be exported while it's too cool, or has no buildings to be c
   expect open_network(curve: Curve.straight(89, 50)).is_disabled("Export curve")
   expect open_network(buildings: []).is_disabled("Export curve")
 }
+
+test "with no buildings, the curve can't be dropped" {
+  expect open_network(buildings: []).is_disabled("Drop to lowest")
+}

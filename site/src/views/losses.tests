@@ -11,6 +11,7 @@ test "the winter's losses are shown for all three curves" {
   expect tab.texts(css(".losses dd")) == ["116.4 MWh", "111.9 MWh", "106.5 MWh"]
   expect tab.texts(css(".total strong")) == ["111.9 MWh"]
   expect tab.texts(css(".saving")) == ["4.4 MWh less than today, or 3.8%."]
+  expect tab.count(css(".saving.success")) == 1
 }
 
 test "a harsher winter loses more" {
@@ -30,6 +31,7 @@ test "savings are measured from whichever curve was made today's" {
 test "a curve that leaves a building cold is credited with no saving" {
   tab = open_network(curve: Curve.straight(80, 40))
   expect tab.texts(css(".saving")) == ["It doesn’t count while a building is cold."]
+  expect tab.count(css(".saving.success")) == 0
 }
 
 test "the bars are drawn against the largest loss" {

@@ -44,3 +44,11 @@ test "twins are offered no upgrade, and are told why" {
   expect tab.count(css(".ranking li")) == 0
   expect tab.has_text(css(".ranking"), "shared by two buildings")
 }
+
+test "the page says that other buildings gain nothing only if there are some" {
+  remark = "No other building’s upgrade would lower the curve."
+  expect not open_network().has_text(css(".ranking"), remark)
+
+  roomy = Building { ..textbook, id: 3, radiators: 500 }
+  expect open_network(buildings: [textbook, roomy]).has_text(css(".ranking"), remark)
+}

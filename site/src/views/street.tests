@@ -14,6 +14,15 @@ test "the street shows each building and the mains at the chosen degree" {
   expect tab.texts(css(".readings dd")) == ["90 °C", "42.6 °C", "3.00 m³/h", "33.2 kW"]
 }
 
+test "the street and the readings follow the chosen degree" {
+  tab = open_network()
+  tab.type("Outdoor temperature", "5")
+
+  // Sent 64 °C, they draw 1037 and 818 liters, which mix to 29.24 °C. Narrow needs 48.5 °C.
+  expect tab.texts(css(".street .valve")) == ["valve 12%", "valve 54%"]
+  expect tab.texts(css(".readings dd")) == ["49 °C", "29.2 °C", "1.86 m³/h", "20.8 kW"]
+}
+
 test "a building that's short of heat says how cold it gets" {
   tab = open_network(curve: Curve.straight(74, 50))
   tab.type("Outdoor temperature", "-20")
