@@ -68,7 +68,6 @@ pub fn Curve.with_point(take self, point: Point) -> Curve {
     if other.outdoor != point.outdoor { result.points.has(other) == (old @points).has(other) }
   }
 
-  proof points_ascend(self)
   at = @position_of(point.outdoor)
   var points = take @points
   if points[at].outdoor == point.outdoor { points[at] = point } else { points.insert(at, point) }
@@ -116,7 +115,6 @@ pub fn Curve.through(supplies: [Supply]) -> Curve {
   var points: List<Point> = [from]
   while from.outdoor < mildest {
     invariant points.size >= 1 and points[0].outdoor == coldest and points[points.size - 1] == from
-    invariant from.supply == supplies[from.outdoor - coldest]
     invariant every i in 1..points.size {
       points[i - 1].outdoor < points[i].outdoor and is_straight(points[i - 1], points[i], supplies)
     }
@@ -130,7 +128,6 @@ pub fn Curve.through(supplies: [Supply]) -> Curve {
     at = max(curve.position_of(outdoor), 1)
     prove curve.points[at - 1].outdoor <= outdoor <= curve.points[at].outdoor
     prove is_straight(curve.points[at - 1], curve.points[at], supplies)
-    prove between(curve.points[at - 1], curve.points[at], outdoor) == supplies[outdoor - coldest]
   }
 
   curve

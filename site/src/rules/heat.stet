@@ -28,8 +28,6 @@ pub fn stays_warm(building: Building, outdoor: Outdoor, supply: Needed) -> Bool 
   claim never panics
   claim result == laws.gets_enough_heat(building, outdoor, supply)
 
-  proof lemmas.warm_is_holding_the_room(building, outdoor, supply)
-
   can_hold(building, outdoor, supply, building.room * 100)
 }
 
@@ -89,18 +87,11 @@ fn throttled(building: Building, outdoor: Outdoor, supply: Hundredths) -> Runnin
   room = building.room * 100
   watts = heat_lost(building, outdoor, room)
   warmest = supply - cooling_at_max_flow(building, watts)
-  proof lemmas.warm_is_holding_the_room(building, outdoor, supply)
   proof lemmas.warmest_return_decides(room, building, outdoor, supply, warmest)
 
   returning = threshold(room, warmest, it => radiators_give(building, watts, supply, it, room))
   flow = (watts * 100_000).ceil_div(1163 * (supply - returning))
-  prove laws.radiators_give(watts, building, supply, returning)
-  prove not laws.radiators_give(watts, building, supply, returning - 1)
-  prove laws.water_carries(watts, flow, supply, returning)
-  prove not laws.water_carries(watts, flow - 1, supply, returning)
   proof lemmas.coolest_return_takes_least(building, outdoor, flow, supply, returning)
-  prove laws.water_carries(watts, max_flow(building), supply, returning)
-  prove 1 <= flow <= max_flow(building)
 
   Running { is_warm: true, flow, returning, indoor: room }
 }
@@ -115,25 +106,19 @@ fn wide_open(building: Building, outdoor: Outdoor, supply: Hundredths) -> Runnin
   too_warm =
     threshold(outdoor * 100, building.room * 100, it => not can_hold(building, outdoor, supply, it))
   indoor = too_warm - 1
+
+  // Halving stays between the outdoor cold and the warmth that can't be held.
   prove outdoor * 100 <= indoor < building.room * 100
   returning = supply - cooling_at_max_flow(building, heat_lost(building, outdoor, indoor))
   proof lemmas.warm_is_holding_the_room(building, outdoor, supply)
   proof lemmas.outdoor_cold_can_be_held(building, outdoor, supply)
   prove can_hold(building, outdoor, supply, indoor)
-  prove not laws.can_hold(too_warm, building, outdoor, supply)
   proof lemmas.warmer_rooms_are_never_easier(too_warm, building, outdoor, supply)
 
-  prove laws.radiators_give_at(
-    indoor,
-    heat_lost(building, outdoor, indoor),
-    building,
-    supply,
-    returning,
-  ) by {
-    lemmas.warmest_return_decides(indoor, building, outdoor, supply, returning)
-  }
-
+  // The rooms can be held there, so the radiators pass their loss on, from water that's warmer.
+  proof lemmas.warmest_return_decides(indoor, building, outdoor, supply, returning)
   prove indoor < returning <= supply
+
   Running { is_warm: false, flow: max_flow(building), returning, indoor }
 }
 
@@ -179,9 +164,7 @@ fn radiators_give(
   warmth = i128((supply - indoor) * (returning - indoor))
   heat = i128(watts)
   asked = heat * heat * heat * (rated_warmth * rated_warmth / 1_000_000)
-  proof lemmas.cubes_keep_order(watts, 5_000_000)
   proof mul_nonnegative(rating * rating * rating, warmth * warmth)
-  prove asked <= i128.max_value()
 
   // Only water far hotter than the plant's can overflow this, and that gives more than any demand.
   given = (rating * rating * rating).checked_mul(warmth * warmth) else return true

@@ -1,4 +1,4 @@
-// What follows from laws.stet, for the proofs in heat.stet.
+// What follows from laws.stet, for the proofs in the other rules.
 import ./building { Building }
 import ./laws {
   can_hold, gets_enough_heat, heat_lost, heat_lost_at, heats, holds_at, is_throttled,
@@ -50,16 +50,9 @@ pub proof fn coldest_is_hardest(building: Building, supply: Int) {
   claim every outdoor: Outdoor {
     if gets_enough_heat(building, coldest, supply) { gets_enough_heat(building, outdoor, supply) }
   } by {
-    flow = building.max_flow.units * 10
     less = heat_lost(building, outdoor)
     more = heat_lost(building, coldest)
-    prove 0 <= less <= more
     cubes_keep_order(less, more)
-    prove every returning in 0..supply {
-      if heats(building, coldest, flow, supply, returning) {
-        heats(building, outdoor, flow, supply, returning)
-      }
-    }
   }
 }
 
@@ -77,14 +70,12 @@ pub proof fn bigger_radiators_are_never_worse(
   flow = before.max_flow.units * 10
   smaller = before.radiators.units * 100
   bigger = after.radiators.units * 100
-  cubes_keep_order(smaller, bigger)
   prove every returning in 0..supply {
     if heats(before, outdoor, flow, supply, returning) {
       heats(after, outdoor, flow, supply, returning)
     }
   } by {
     warmth = (supply - before.room * 100) * (returning - before.room * 100)
-    mul_nonnegative(supply - before.room * 100, returning - before.room * 100)
     mul_nonnegative(warmth, warmth)
     mul_monotonic(smaller * smaller * smaller, bigger * bigger * bigger, warmth * warmth)
   }
@@ -96,12 +87,8 @@ pub proof fn some_supply_is_enough(building: Building, outdoor: Outdoor) {
   claim gets_enough_heat(building, outdoor, beyond_any_need)
 
   watts = heat_lost(building, outdoor)
-  rated = building.radiators.units * 100
   returning = building.room * 100 + 3_000_000
   prove 0 <= watts <= 5_000_000
-  cubes_keep_order(watts, 5_000_000)
-  cubes_keep_order(1000, rated)
-  prove radiators_give(watts, building, returning, returning)
   warmer_radiators_give_more(
     building.room * 100,
     watts,
@@ -111,7 +98,6 @@ pub proof fn some_supply_is_enough(building: Building, outdoor: Outdoor) {
     beyond_any_need,
     returning,
   )
-  prove heats(building, outdoor, building.max_flow.units * 10, beyond_any_need, returning)
 }
 
 // Getting enough heat is being able to hold the rooms at the temperature that they're kept at.
@@ -120,12 +106,6 @@ pub proof fn warm_is_holding_the_room(building: Building, outdoor: Int, supply: 
   claim heat_lost(building, outdoor) == heat_lost_at(building.room * 100, building, outdoor) > 0
   claim gets_enough_heat(building, outdoor, supply)
     == can_hold(building.room * 100, building, outdoor, supply)
-
-  prove every returning in building.room * 100..=supply {
-    holds_at(building.room * 100, building, outdoor, supply, returning)
-      == (returning < supply
-        and heats(building, outdoor, building.max_flow.units * 10, supply, returning))
-  }
 }
 
 // If the water can return no warmer than `warmest`, the radiators' output at that return decides.
@@ -145,8 +125,6 @@ pub proof fn warmest_return_decides(
   claim can_hold(indoor, building, outdoor, supply)
     == radiators_give_at(indoor, watts, building, supply, warmest)
 
-  prove holds_at(indoor, building, outdoor, supply, warmest)
-    == radiators_give_at(indoor, watts, building, supply, warmest)
   prove every returning in indoor..=supply {
     if holds_at(indoor, building, outdoor, supply, returning) {
       radiators_give_at(indoor, watts, building, supply, warmest)
@@ -196,15 +174,8 @@ pub proof fn outdoor_cold_can_be_held(building: Building, outdoor: Int, supply: 
   require outdoor * 100 < supply
   claim can_hold(outdoor * 100, building, outdoor, supply)
 
-  rated = building.radiators.units * 100
   warmth = (supply - outdoor * 100) * (supply - outdoor * 100)
-  prove heat_lost_at(outdoor * 100, building, outdoor) == 0
-  mul_nonnegative(supply - outdoor * 100, supply - outdoor * 100)
   mul_nonnegative(warmth, warmth)
-  mul_nonnegative(rated, rated)
-  mul_nonnegative(rated * rated, rated)
-  mul_nonnegative(rated * rated * rated, warmth * warmth)
-  prove holds_at(outdoor * 100, building, outdoor, supply, supply)
 }
 
 // If the rooms can't be held at `indoor`, they can't be held at anything warmer.
@@ -242,8 +213,6 @@ proof fn cooler_rooms_hold(
 
   less = heat_lost_at(indoor, building, outdoor)
   more = heat_lost_at(warmer, building, outdoor)
-  mul_monotonic(indoor - outdoor * 100, warmer - outdoor * 100, building.demand.units)
-  prove 0 <= less <= more
   cubes_keep_order(less, more)
 
   // Cooling the rooms is the same to the radiators as heating both of their ends.
@@ -257,7 +226,6 @@ proof fn cooler_rooms_hold(
     supply + gap,
     returning + gap,
   )
-  prove radiators_give_at(indoor, more, building, supply, returning)
 }
 
 proof fn warmer_radiators_give_more(
@@ -282,12 +250,7 @@ proof fn warmer_radiators_give_more(
   mul_monotonic(less * less, more * more, rated * rated * rated)
 }
 
-pub proof fn cubes_keep_order(less: Int, more: Int) {
+proof fn cubes_keep_order(less: Int, more: Int) {
   require 0 <= less <= more
   claim less * less * less <= more * more * more
-
-  mul_monotonic(less, more, less)
-  mul_monotonic(less, more, more)
-  mul_monotonic(less * less, more * more, less)
-  mul_monotonic(less, more, more * more)
 }

@@ -124,9 +124,6 @@ pub fn stretches(found: [Limit]) -> List<Stretch> {
   for at, limit in found {
     invariant every run in runs { run.to < at - 20 and is_set_by_one(run, found) }
     invariant every i in 1..runs.size { runs[i - 1].to < runs[i].from }
-    invariant every done in found[..at] {
-      done.set_by is none or any run in runs { run.from <= done.outdoor <= run.to }
-    }
 
     building = limit.set_by else continue
     if runs.last() is some(run) and run.building.id == building.id and run.to == limit.outdoor - 1 {

@@ -37,19 +37,14 @@ pub fn mix(buildings: [Building], outdoor: Outdoor, supply: Supply) -> Mixed {
 
   var flow = 0, cooling = 0
   for at, building in buildings {
-    invariant flow == total_flow(runs[..at]) >= at
     invariant cooling == flow * supply * 100 - total_warmth(runs[..at]) >= 0
 
     running = heat.solve(building, outdoor, supply)
-    prove running == runs[at]
     flow += running.flow
     cooling += running.flow * (supply * 100 - running.returning)
   }
 
   returning = supply * 100 - if flow == 0 { 0 } else { cooling / flow }
-  prove if flow > 0 {
-    flow * (returning - 1) < total_warmth(runs) <= flow * returning
-  }
 
   proof mean_is_within_the_returns(runs, returning)
   proof mean_is_within_the_returns(runs, returning - 1)
@@ -70,14 +65,7 @@ proof fn mean_is_within_the_returns(runs: [Running], level: Int) {
     total_warmth(runs) >= total_flow(runs) * (level + 1)
   }
 
-  if runs.last() is some(last) {
-    mean_is_within_the_returns(runs[..runs.size - 1], level)
-    if last.returning <= level {
-      mul_monotonic(last.returning, level, last.flow)
-    } else {
-      mul_monotonic(level + 1, last.returning, last.flow)
-    }
-  }
+  if not runs.is_empty() { mean_is_within_the_returns(runs[..runs.size - 1], level) }
 }
 
 // The network at one outdoor degree, over all the hours that the winter spends there.

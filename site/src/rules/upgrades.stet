@@ -1,7 +1,6 @@
 // Ranks radiator upgrades by how far each would lower the lowest workable curve.
 import ./acceptance { all_get_enough_heat }
 import ./building { Building, Kilowatts, max_rating }
-import ./laws
 import ./lemmas
 import ./lowest { Limit, are_limits_of }
 import ./units { Outdoor, Supply, coldest }

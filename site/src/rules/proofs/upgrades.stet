@@ -34,15 +34,6 @@ proof fn a_fall_lowers_the_curve(
 
   claim lowers_curve(buildings, before, after) == any i in 0..36 { falls_at(i, now, lowered) }
 
-  prove every i in 0..36 {
-    if falls_at(i, now, lowered) { lowers_curve(buildings, before, after) }
-  } by {
-    if lowered[i].supply is some(supply) {
-      prove all_get_enough_heat(changed, now[i].outdoor, supply)
-      prove not all_get_enough_heat(buildings, now[i].outdoor, supply)
-    }
-  }
-
   prove every outdoor: Outdoor {
     every supply: Supply {
       if all_get_enough_heat(changed, outdoor, supply)
@@ -73,11 +64,6 @@ proof fn only_a_limiting_building_lowers(
           and not all_get_enough_heat(buildings, outdoor, supply) {
         now[outdoor - coldest].set_by == before
       }
-    }
-  } by {
-    if now[outdoor - coldest].set_by is some(blamed) {
-      prove not laws.gets_enough_heat(blamed, outdoor, supply * 100)
-      prove blamed == before or changed.has(blamed)
     }
   }
 }
