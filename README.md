@@ -27,7 +27,8 @@ Every change to the plan can be undone until the page is reloaded or another tab
 ## The model
 
 The brief leaves the physics open. These are the choices made here, and
-[laws.stet](site/src/rules/laws.stet) states the first three exactly.
+[laws.stet](site/src/rules/laws.stet) states the first three exactly, and what
+follows for a warm building's valve and a cold one's rooms.
 
 - Demand is given at −20 °C, and falls in a straight line to nothing at the room's temperature.
 - Radiators are rated at 75/65/20 °C. Their output goes with the 4/3 power of the geometric mean of
@@ -38,6 +39,8 @@ The brief leaves the physics open. These are the choices made here, and
   the curve's points, the supply is rounded down before it's checked.
 - Both pipes lose heat to ground at 5 °C. A winter is 5,088 hours on one of three bell curves, which
   aren't any real place's weather.
+- The building that sets a limit is the one that needs the hottest water, even if that's more than
+  the plant can send. If two need the same, it's the first in the list.
 - An upgrade enlarges one building's radiators by the chosen share. Upgrades are ranked by how many
   unworkable degrees they make workable, and then by the average drop over the 36 degrees. The heat
   saved is shown too, and can be in another order, since bigger radiators also cool the return.
@@ -48,27 +51,57 @@ all left out. A real network needs a margin for them.
 ## The rules, and how they're kept
 
 These are **proved** for every building and curve that can be entered. They're about the model
-above, and about calls that return, so they don't rule out a panic.
+above, with heat in whole watts, flow in whole liters an hour, and temperatures in hundredths of a
+degree.
 
-- The check accepts a curve exactly when every building gets enough heat at every checked degree.
-- Return water is never warmer than supply water, for each building, warm or cold, and for the mix
-  that reaches the plant. No building draws more than its maximum flow.
-- The flow and return that are solved for a warm building do deliver its demand.
-- There's a file to export exactly when the check accepts the curve. It has one whole-degree point
-  for each checked degree, and every building gets enough heat at each point.
-- At each degree, every supply from the lowest workable one up heats every building, and no lower
-  one does. The building that's named really is cold a degree below it, or at 120 °C if nothing works.
-- The upgrades that are listed are in order of their figures. Working those out is only tested.
+- **The check** accepts a curve exactly when there's a building, and every building gets enough heat
+  at every checked degree. It lists just the degrees that are too cool, the buildings that go cold,
+  and those that even 120 °C can't heat.
+- **The supply that's checked** is the dragged point's where there is one. Between two points it's
+  on the drawn line, or less than a degree under it. Adding, moving or removing a point changes no
+  other point, and a shift moves them all as far as the plant can go.
+- **The export.** There's a file exactly when the check accepts the curve. It has that curve's whole
+  degree for each checked degree, and every building gets enough heat at each. The page downloads
+  in just two places: one saves the buildings, and the other is only ever given such a file.
+- **Return water** is never warmer than supply water, for each building, warm or cold, and for the
+  mix that reaches the plant.
+- **A warm building** gets its demand from the least flow that will do, which is within its maximum.
+  **A cold one** draws its maximum, and its rooms are at the warmest that this can keep them.
+- **The mains** carry the sum of every building's flow, warm or cold. Their return is the mean by
+  flow, rounded up. What the two pipes lose at each degree is right to within a milliwatt.
+- **The lowest workable supply.** At each degree, every supply from it up heats every building, and
+  no lower one does. The lowest curve sends exactly those supplies. It exists whenever some curve
+  heats every building, and it's nowhere above such a curve.
+- **The building that sets the limit** is cold a degree below it, or at 120 °C if nothing works. No
+  other needs hotter water, even where several need more than 120 °C. Each stretch of the strip
+  covers only degrees that its building sets, and every such degree is in one stretch.
+- **The upgrades.** A building is listed exactly when enlarging its radiators alone lowers the curve
+  somewhere or makes a degree workable, and it's listed once. Each upgrade's curve, workable degrees,
+  total drop and largest drop are right, and the list is in their order. Making one changes only
+  that building's radiators, and never leaves anyone cold at a supply that worked.
+- **Saving or removing a building** loses no other, and a new one gets an id that's unused.
 
-These are **only tested**, mostly against the same physics in floats and in closed form:
+Solving a building, moving the curve's points, the check, the export, the lowest curve and the
+ranking are also proved to end without a panic. The other proofs are about calls that return. The
+one about handlers rests on Stet's experimental model of a page.
 
-- The supply between two points, and that "Drop to lowest" lands exactly on the lowest curve. The
-  proved check still judges whatever curve they give.
-- That a warm building's flow is the least that will do, how cold a cold one gets, the value of the
-  mixed return, the winter's hours and the pipe losses.
-- How far each upgrade lowers the curve, and that no building that's left out would lower it.
-- Reading and writing the buildings' CSV, and all that the page draws and does. That includes
-  refusing to accept or export a curve when there are no buildings.
+These are **checked at run time:**
+
+- That what's typed, opened or loaded is within its range, and that a saved curve's points are in
+  order.
+- That no two buildings in a plan share an id. "Listed once" and "only that building" rely on this.
+- That the lowest curve and the strip are given a limit for each of the 36 degrees.
+
+These are **only tested:**
+
+- That the laws are the physics described above, against a model in floats and in closed form.
+- The winter's hours, the total of its losses, the heat that an upgrade saves, and a valve's percent.
+- That the first in the list is named when two buildings need the same supply.
+- Reading and writing the buildings' CSV.
+- All that the page draws and does, including undo, and how figures are rounded for show. The proofs
+  stop at the rules, so it's tests that show that the page gives them the buildings, curve and
+  degree that are on screen, turns a drag into the right point, and puts the export's text in the
+  file.
 
 ## The code
 
