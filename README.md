@@ -83,7 +83,7 @@ degree.
 
 Solving a building, moving the curve's points, the check, the export, the lowest curve and the
 ranking are also proved to end without a panic. The other proofs are about calls that return. The
-one about handlers rests on Stet's experimental model of a page.
+one about downloads rests on Stet's experimental model of a page, and all of them trust its libraries.
 
 These are **checked at run time:**
 

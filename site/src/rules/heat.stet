@@ -113,10 +113,14 @@ fn wide_open(building: Building, outdoor: Outdoor, supply: Hundredths) -> Runnin
   proof lemmas.warm_is_holding_the_room(building, outdoor, supply)
   proof lemmas.outdoor_cold_can_be_held(building, outdoor, supply)
   prove can_hold(building, outdoor, supply, indoor)
+
+  // Halving stopped at the first warmth that can't be held, and none above it can be either.
+  prove not laws.can_hold(too_warm, building, outdoor, supply)
   proof lemmas.warmer_rooms_are_never_easier(too_warm, building, outdoor, supply)
 
   // The rooms can be held there, so the radiators pass their loss on, from water that's warmer.
   proof lemmas.warmest_return_decides(indoor, building, outdoor, supply, returning)
+  prove laws.can_hold(indoor, building, outdoor, supply)
   prove indoor < returning <= supply
 
   Running { is_warm: false, flow: max_flow(building), returning, indoor }
@@ -125,6 +129,7 @@ fn wide_open(building: Building, outdoor: Outdoor, supply: Hundredths) -> Runnin
 // Whether a wide-open valve brings enough heat to keep the rooms at `indoor`.
 fn can_hold(building: Building, outdoor: Outdoor, supply: Needed, indoor: Hundredths) -> Bool {
   require outdoor * 100 <= indoor <= building.room * 100
+  claim never panics
   claim result == laws.can_hold(indoor, building, outdoor, supply)
 
   // The radiators do best with the warmest return that the water allows, so only that one is tried.
@@ -137,6 +142,7 @@ fn can_hold(building: Building, outdoor: Outdoor, supply: Needed, indoor: Hundre
 
 fn heat_lost(building: Building, outdoor: Outdoor, indoor: Hundredths) -> Watts {
   require outdoor * 100 <= indoor <= building.room * 100
+  claim never panics
   claim result == laws.heat_lost_at(indoor, building, outdoor)
 
   (building.demand.units * (indoor - outdoor * 100)).ceil_div(building.room - coldest)
@@ -156,6 +162,7 @@ fn radiators_give(
   returning: Needed,
   indoor: Hundredths,
 ) -> Bool {
+  claim never panics
   claim if returning > indoor {
     result == laws.radiators_give_at(indoor, watts, building, supply, returning)
   }

@@ -115,6 +115,8 @@ pub fn ranked(buildings: [Building], percent: Percent) -> List<Upgrade> {
       }
     }
 
+    // The sort negates these, which can't overflow while they aren't negative.
+    invariant every upgrade in upgrades { upgrade.rescued >= 0 and upgrade.total_drop >= 0 }
     invariant if buildings.all_distinct(it => it.id) { upgrades.all_distinct(it => it.id) }
 
     // A building that sets the limit nowhere can't lower it, which saves trying most of them.
@@ -152,6 +154,9 @@ pub fn enlarged(building: Building, percent: Percent) -> Building {
 
 fn try_upgrade(buildings: [Building], now: [Limit], before: Building, percent: Percent) -> Upgrade {
   proved require are_limits_of(now, buildings), buildings.has(before)
+  claim never panics
+  claim terminates
+  claim result.rescued >= 0 and result.total_drop >= 0
   claim result.before == before and is_upgrade_of(result, buildings, now, percent)
   claim (result.rescued > 0 or result.total_drop > 0)
     == lowers_curve(buildings, before, result.after)
@@ -164,7 +169,9 @@ fn try_upgrade(buildings: [Building], now: [Limit], before: Building, percent: P
   for i, limit in limits {
     invariant rescued == range_list(0, i).count(j => is_rescued_at(j, now, limits))
     invariant total_drop == range_list(0, i).sum(j => drop_at(j, now, limits))
-    invariant rescued >= 0 and total_drop >= 0
+
+    // No degree adds more than the plant's range, so nothing overflows.
+    invariant 0 <= rescued <= i and 0 <= total_drop <= 90 * i
     invariant every j in 0..i { drop_at(j, now, limits) <= largest_drop }
     invariant if i == 0 {
       largest_drop == 0
