@@ -35,3 +35,10 @@ test "the saved file lists every building" {
   expect tab.downloads()[0].body.utf8()
     == "\u{feff}{header}\r\nTextbook,100.0,100.0,8.60,20\r\nNarrow,100.0,200.0,1.50,20\r\n"
 }
+
+test "a file whose rooms are under another heading is refused, and not opened at 20 °C" {
+  tab = open_network()
+  open_file(tab, "name,demand_kw,radiators_kw,max_flow_m3h,Room_C\nCare Home,260,235,14,23\n")
+  expect tab.texts(css(".buildings .name")) == ["Textbook", "Narrow"]
+  expect tab.has_text(css(".toast"), "room_c")
+}
