@@ -25,3 +25,18 @@ test "any district reads back as it was written" (entered: List<Building>) {
 
   expect read(write(buildings)) == buildings
 }
+
+test "whatever a column is headed, a file is read as it was written or not at all" (
+  room: Room,
+  heading: Text,
+) {
+  buildings = [Building { ..textbook, room }, narrow_pipe]
+  column = each("name", "demand_kw", "radiators_kw", "max_flow_m3h", "room_c")
+  headed = each(column, column.upper_ascii(), "", heading.replace("\"", ""))
+  found = read(write(buildings).replace(column, "\"{headed}\"")) catch _ {
+    expect headed != column
+    return
+  }
+
+  expect found == buildings[..]
+}
