@@ -24,6 +24,9 @@ It's written in Stet, whose pages are experimental. It has only been tried in Ch
 
 Every change to the plan can be undone until the page is reloaded or another tab changes it.
 
+A CSV file of buildings has the columns that Save CSV writes. It may leave out `room_c`, for rooms at
+20 °C, but only if it has no other column that could be meant for it.
+
 ## The model
 
 The brief leaves the physics open. These are the choices made here, and

@@ -35,7 +35,7 @@ pub fn write(buildings: [Building]) -> Text {
 pub fn read(text: Str) -> List<Building> fails csv.ParseError | csv.RecordError {
   separator = csv.guess_separator(text)
   options = csv.RecordOptions {
-    allow_missing: ["room_c"],
+    allow_missing: if has_spare_cells(text, separator) { [] } else { ["room_c"] },
     trim_cells: true,
     unescape_formulas: true,
     decimal_mark: if separator == ';' and text.has(',') { :comma } else { none },
@@ -50,4 +50,11 @@ pub fn read(text: Str) -> List<Building> fails csv.ParseError | csv.RecordError 
     max_flow: lines[i].max_flow_m3h,
     room: lines[i].room_c,
   })
+}
+
+// Whether any row has more than the four cells that every building needs. One of them may be its
+// room under another heading, so the usual 20 °C can't be assumed.
+fn has_spare_cells(text: Str, separator: csv.Separator) -> Bool {
+  var reader = csv.reader(text, separator)
+  reader.read_all().any(row => row.count(cell => not cell.is_blank()) > 4)
 }

@@ -10,6 +10,14 @@ test "a file with semicolons and decimal commas is read, and may leave out the r
   expect read("name;demand_kw;radiators_kw;max_flow_m3h\nTextbook;100;100;8,6\n") == [textbook]
 }
 
+test "a column that isn't needed is passed over, if the rooms are given or it's empty" {
+  text = each(
+    "name,street,demand_kw,radiators_kw,max_flow_m3h,room_c\nTextbook,Mill Lane,100,100,8.6,20\n",
+    "name,demand_kw,radiators_kw,max_flow_m3h,,\nTextbook,100,100,8.6,,\n",
+  )
+  expect read(text) == [textbook]
+}
+
 test "one impossible cell fails the file" {
   text = "name,demand_kw,radiators_kw,max_flow_m3h\nA,100,100,8.6\nB,100,100,0\n"
   expect read(text) fails csv.RecordError { line: 3, column: "max_flow_m3h", .. }
