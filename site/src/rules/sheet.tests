@@ -10,6 +10,19 @@ test "a file with semicolons and decimal commas is read, and may leave out the r
   expect read("name;demand_kw;radiators_kw;max_flow_m3h\nTextbook;100;100;8,6\n") == [textbook]
 }
 
+test "a demand with its thousands marked isn't read as a thousandth of itself" {
+  text = each(
+    "name\tdemand_kw\tradiators_kw\tmax_flow_m3h\nTower\t1.500\t900\t20\n",
+    "name;demand_kw;radiators_kw;max_flow_m3h\nTower;1,500;900;20\n",
+  )
+  expect read(text) fails csv.RecordError { line: 2, column: "demand_kw", .. }
+}
+
+test "a comma in a name doesn't make the figures' decimal mark a comma" {
+  expect read("name;demand_kw;radiators_kw;max_flow_m3h\nMill Lane, 4;100;100;8.6\n")
+    == [Building { ..textbook, name: "Mill Lane, 4" }]
+}
+
 test "a column that isn't needed is passed over, if the rooms are given or it's empty" {
   text = each(
     "name,street,demand_kw,radiators_kw,max_flow_m3h,room_c\nTextbook,Mill Lane,100,100,8.6,20\n",
