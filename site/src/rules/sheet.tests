@@ -61,3 +61,25 @@ test "whatever a column is headed, a file is read as it was written or not at al
 
   expect found == buildings[..]
 }
+
+test "figures are read as they were meant, whatever marks and separator a spreadsheet uses" (
+  entered: Building,
+) {
+  separator = each(",", ";", "\t", "|")
+  (decimals, thousands) = each((".", ","), (",", "."))
+  name = each("Mill", "Mill Lane, 4", "St. Ann")
+  figures = ["{entered.demand}", "{entered.radiators}", "{entered.max_flow}", "{entered.room}"]
+  cells = [name] + figures.map(it => it.replace(".", decimals))
+  if separator == decimals { return }
+
+  expect read(sheet_of(cells, separator)) == [Building { ..entered, id: 1, name }]
+
+  // This one may be refused, since its mark could be either.
+  found = read(sheet_of([name, "1{thousands}200", "900", "20", "20"], separator)) catch _ { return }
+  expect found[0].demand == 1200
+}
+
+fn sheet_of(cells: [Text], separator: Str) -> Text {
+  header = "name,demand_kw,radiators_kw,max_flow_m3h,room_c".replace(",", separator)
+  "{header}\n{cells.map(cell => "\"{cell}\"").join(separator)}\n"
+}
