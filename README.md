@@ -25,7 +25,9 @@ It's written in Stet, whose pages are experimental. It has only been tried in Ch
 Every change to the plan can be undone until the page is reloaded or another tab changes it.
 
 A CSV file of buildings has the columns that Save CSV writes. It may leave out `room_c`, for rooms at
-20 °C, but only if it has no other column that could be meant for it.
+20 °C, but only if it has no other column that could be meant for it. Between semicolons, tabs or
+bars, its figures may have a decimal comma, and one such as 1.500 or 1,500 is refused, since it could
+be two numbers.
 
 ## The model
 

@@ -12,6 +12,15 @@ data Line {
 
 Line is csv.Csv
 
+// A line's figures as they're written, before it's known which mark they use.
+data Figures { demand_kw: Figure, radiators_kw: Figure, max_flow_m3h: Figure, room_c: Figure = "" }
+
+Figures is csv.Csv
+
+type Figure = Text
+  where not may_mark_thousands(it),
+    "could be two numbers, so leave out its mark for thousands or its third decimal"
+
 pub fn write(buildings: [Building]) -> Text {
   var writer = csv.Writer.for_people(',')
   writer.write_header<Line>()
@@ -38,7 +47,7 @@ pub fn read(text: Str) -> List<Building> fails csv.ParseError | csv.RecordError 
     allow_missing: if has_spare_cells(text, separator) { [] } else { ["room_c"] },
     trim_cells: true,
     unescape_formulas: true,
-    decimal_mark: if separator == ';' and text.has(',') { :comma } else { none },
+    decimal_mark: if separator == ',' { :point } else { decimal_mark(text, separator) },
   }
 
   lines = csv.decode<Line>(text, separator, options)
@@ -57,4 +66,19 @@ pub fn read(text: Str) -> List<Building> fails csv.ParseError | csv.RecordError 
 fn has_spare_cells(text: Str, separator: csv.Separator) -> Bool {
   var reader = csv.reader(text, separator)
   reader.read_all().any(row => row.count(cell => not cell.is_blank()) > 4)
+}
+
+// Only the figures decide this, since a name may have a comma in it too.
+fn decimal_mark(text: Str, separator: csv.Separator) -> csv.DecimalMark {
+  options = csv.RecordOptions { allow_missing: ["room_c"], trim_cells: true }
+  has_comma = csv.decode<Figures>(text, separator, options).any(line => {
+    "{line.demand_kw}{line.radiators_kw}{line.max_flow_m3h}{line.room_c}".has(',')
+  })
+
+  if has_comma { :comma } else { :point }
+}
+
+// 1.500 and 1,500 are each 1500 in some countries, and one and a half in others.
+fn may_mark_thousands(figure: Str) -> Bool {
+  figure.bytes is [.., '.' | ',', '0'..='9', '0'..='9', '0'..='9']
 }

@@ -18,6 +18,12 @@ test "a demand with its thousands marked isn't read as a thousandth of itself" {
   expect read(text) fails csv.RecordError { line: 2, column: "demand_kw", .. }
 }
 
+test "a decimal comma is found in whichever figure has it" {
+  figures = each("100,0;100;9;20", "100;100,0;9;20", "100;100;9,0;20", "100;100;9;20,0")
+  expect read("name;demand_kw;radiators_kw;max_flow_m3h;room_c\nTextbook;{figures}\n")
+    == [Building { ..textbook, max_flow: 9 }]
+}
+
 test "a comma in a name doesn't make the figures' decimal mark a comma" {
   expect read("name;demand_kw;radiators_kw;max_flow_m3h\nMill Lane, 4;100;100;8.6\n")
     == [Building { ..textbook, name: "Mill Lane, 4" }]
@@ -74,9 +80,9 @@ test "figures are read as they were meant, whatever marks and separator a spread
 
   expect read(sheet_of(cells, separator)) == [Building { ..entered, id: 1, name }]
 
-  // This one may be refused, since its mark could be either.
-  found = read(sheet_of([name, "1{thousands}200", "900", "20", "20"], separator)) catch _ { return }
-  expect found[0].demand == 1200
+  expect read(
+    sheet_of([name, "1{thousands}200", "900", "20", "20"], separator)
+  ) fails csv.RecordError { column: "demand_kw", .. }
 }
 
 fn sheet_of(cells: [Text], separator: Str) -> Text {
