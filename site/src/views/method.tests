@@ -37,3 +37,13 @@ test "a notice never takes back a later change" {
   expect tab.count(css(".street li")) == 0
   expect tab.attribute(css("polyline.supply"), "points") == "-20,-101 15,-51"
 }
+
+test "a notice takes back its own change, after later ones that cancel out" {
+  tab = open_network()
+  tab.click("Remove all buildings")
+  tab.click("All +1°")
+  tab.click("All −1°")
+  tab.click("Take it back")
+  expect tab.count(css(".street li")) == 2
+  expect tab.attribute(css("polyline.supply"), "points") == "-20,-100 15,-50"
+}
