@@ -48,13 +48,18 @@ pub fn losses(heated: [Building], followed: Curve) -> F64 {
 
 pub fn look_at(chosen: Outdoor) { @outdoor = chosen }
 
-// Makes a change as one step that can be undone, and returns whether it made any difference.
-pub fn change(make_change: fn(edit Plan)) -> ignorable Bool {
+// Makes a change as one step that can be undone.
+pub fn change(make_change: fn(edit Plan)) {
   var changed = copy @saved.value
   @history.change(edit changed, make_change)
-  is_different = changed != @saved.value
   save(changed)
-  is_different
+}
+
+// The same, and if it makes any difference, announces it with a button that takes it back.
+pub fn change_with_notice(message: Text, make_change: fn(edit Plan)) {
+  before = copy @saved.value
+  change(make_change)
+  if @saved.value != before { offer_to_restore(before, message) }
 }
 
 pub fn set_curve(next: Curve) { change(it => it.curve = next) }
@@ -75,14 +80,14 @@ pub fn redo_change() {
   if @history.redo(edit later) { save(later) }
 }
 
-// Announces the change that was just made, with a button that undoes it if it's still the latest.
-pub action offer_undo(message: Text) {
+// This doesn't use Undo, since the latest step may be another one, even if the plan looks the same.
+action offer_to_restore(before: Plan, message: Text) {
   overlap if running
 
   announced = copy @saved.value
   if not await toasts.show_with_button(message, "Take it back") { return }
   if @saved.value == announced {
-    undo_change()
+    change(it => it = before)
   } else {
     toasts.show("The plan has changed since then. Use Undo to step back.")
   }

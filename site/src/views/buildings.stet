@@ -102,8 +102,7 @@ view Actions(id: Int, name: Str) {
   }
 
   fn remove() {
-    state.change(it => it.remove(id))
-    state.offer_undo("Removed {name}.")
+    state.change_with_notice("Removed {name}.", it => it.remove(id))
   }
 
   <span class="actions">

@@ -60,9 +60,9 @@ view PipeSettings() {
 }
 
 fn remove_all() {
-  if state.change(it => it.buildings.clear()) { state.offer_undo("Removed all the buildings.") }
+  state.change_with_notice("Removed all the buildings.", it => it.buildings.clear())
 }
 
 fn load_sample() {
-  if state.change(it => it = sample.district) { state.offer_undo("Loaded the sample district.") }
+  state.change_with_notice("Loaded the sample district.", it => it = sample.district)
 }

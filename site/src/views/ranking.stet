@@ -74,9 +74,9 @@ view Row(upgrade: Upgrade) {
 
 fn apply(upgrade: Upgrade) {
   @pointed_at = none
-  state.change(it => it.buildings = upgrade.applied_to(it.buildings))
-  state.offer_undo(
-    "{upgrade.after.name} now has {words.plain(upgrade.after.radiators)} kW of radiators."
+  state.change_with_notice(
+    "{upgrade.after.name} now has {words.plain(upgrade.after.radiators)} kW of radiators.",
+    it => it.buildings = upgrade.applied_to(it.buildings),
   )
 }
 

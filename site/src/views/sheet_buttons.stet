@@ -33,12 +33,13 @@ action open(file: File) {
   }
 
   if buildings.is_empty() { return refuse("It has no buildings in it.") }
-  if state.change(it => it.buildings = buildings) {
-    state.offer_undo(
-      "Opened {buildings.size.with_noun("building", "buildings")} in place of the old list."
-    )
-  } else {
+  if buildings == state.buildings {
     toasts.show("That file has the buildings that are already here.")
+  } else {
+    state.change_with_notice(
+      "Opened {buildings.size.with_noun("building", "buildings")} in place of the old list.",
+      it => it.buildings = buildings,
+    )
   }
 }
 
