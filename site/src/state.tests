@@ -24,3 +24,16 @@ test "whatever follows a notice, its button takes back just that change or says 
   expect saved_plan(tab) == if latest == announced { before } else { latest }
   expect tab.count(css(".toast"), showing: "has changed since") == Int(latest != announced)
 }
+
+// Another tab saves the sample district while this one is frozen, so it doesn't hear of that.
+fn miss_a_save(tab: BrowserTab) {
+  tab.store(:local, "heating-plan", json.encode(sample.district), is_heard: false)
+}
+
+test "a tab that was frozen doesn't erase the buildings that were entered meanwhile" {
+  tab = open_network()
+  miss_a_save(tab)
+  tab.click("All +1°")
+  tab.reload()
+  expect tab.count(css(".street li")) == 7
+}
