@@ -22,7 +22,8 @@ It's written in Stet, whose pages are experimental. It has only been tried in Ch
 4. **Point at an upgrade** to see the curve that it would allow, or press Upgrade to make it.
 5. **Export** an accepted curve, as a CSV file with a whole degree for each outdoor degree.
 
-Every change to the plan can be undone until the page is reloaded or another tab changes it.
+Every change to the plan can be undone until the page is reloaded or another tab changes it. A tab
+that has missed another's change catches up at the next change or export, and asks you to try again.
 
 A CSV file of buildings has the columns that Save CSV writes. It may leave out `room_c`, for rooms at
 20 °C, but only if it has no other column that could be meant for it. Between semicolons, tabs or

@@ -48,18 +48,34 @@ pub fn losses(heated: [Building], followed: Curve) -> F64 {
 
 pub fn look_at(chosen: Outdoor) { @outdoor = chosen }
 
-// Makes a change as one step that can be undone.
-pub fn change(make_change: fn(edit Plan)) {
+// A tab that's frozen doesn't hear of another's saves. So before it acts on what it shows, it asks
+// whether that's still the saved plan. If not, it shows that one instead, and says so.
+pub fn was_out_of_date() -> Bool {
+  shown = copy @saved.value
+  @saved.read_again()
+  if @saved.value == shown { return false }
+
+  toasts.show(
+    "Another tab had changed the plan. It’s up to date now, so try again.",
+    kind: :warning,
+  )
+  true
+}
+
+// Makes a change as one step that can be undone. It returns false if the tab was out of date.
+pub fn change(make_change: fn(edit Plan)) -> ignorable Bool {
+  if was_out_of_date() { return false }
+
   var changed = copy @saved.value
   @history.change(edit changed, make_change)
   save(changed)
+  true
 }
 
 // The same, and if it makes any difference, announces it with a button that takes it back.
 pub fn change_with_notice(message: Text, make_change: fn(edit Plan)) {
   before = copy @saved.value
-  change(make_change)
-  if @saved.value != before { offer_to_restore(before, message) }
+  if change(make_change) and @saved.value != before { offer_to_restore(before, message) }
 }
 
 pub fn set_curve(next: Curve) { change(it => it.curve = next) }
@@ -71,11 +87,15 @@ pub fn set_supply(at: Outdoor, supply: Supply) {
 }
 
 pub fn undo_change() {
+  if was_out_of_date() { return }
+
   var earlier = copy @saved.value
   if @history.undo(edit earlier) { save(earlier) }
 }
 
 pub fn redo_change() {
+  if was_out_of_date() { return }
+
   var later = copy @saved.value
   if @history.redo(edit later) { save(later) }
 }

@@ -10,16 +10,8 @@ pub view BuildingForm(existing: Building?, on.close) {
   // This is only reached once every field fits its type. Until then, each shows its type's message.
   fn save(name: Name, demand: Demand, radiators: Rating, max_flow: Flow, room: Room) {
     id = existing?.id else state.next_id
-    state.change(it => it.put(Building {
-      id,
-      name: name.trim(),
-      demand,
-      radiators,
-      max_flow,
-      room,
-    }))
-
-    on.close()
+    building = Building { id, name: name.trim(), demand, radiators, max_flow, room }
+    if state.change(it => it.put(building)) { on.close() }
   }
 
   <Dialog aria-labelledby="form-title" on.close={on.close()}>
