@@ -80,6 +80,18 @@ test "an edit changes one building, and a canceled one changes none" {
   expect cells(tab, 2) == ["100 kW", "80 kW"] and cells(tab, 3) == ["100 kW", "200 kW"]
 }
 
+test "a click beside the form doesn't throw away what was typed, but Escape does" {
+  tab = open_network()
+  tab.click("Add a building")
+  fill_in(tab, ["Depot", "50"])
+  tab.point_at(css("dialog"), -100.0, 5.0)
+  tab.pointer_down()
+  tab.pointer_up()
+  expect tab.value("Name") == "Depot"
+  tab.press("escape")
+  expect tab.count(css("dialog")) == 0 and tab.is_disabled("Undo")
+}
+
 test "a form with a blank or impossible entry says what's wrong, and saves nothing" {
   mistakes: List<(List<Str>, Str)> = [
     (["  "], "Give it a short name."),
