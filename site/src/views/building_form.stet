@@ -1,5 +1,5 @@
 // The dialog in which a building is added or changed.
-import widgets/dialog { Dialog }
+import widgets/dialog { AlertDialog }
 import ../rules/building { Building, Demand, Flow, Name, Rating, Room }
 import ../state
 
@@ -14,7 +14,8 @@ pub view BuildingForm(existing: Building?, on.close) {
     if state.change(it => it.put(building)) { on.close() }
   }
 
-  <Dialog aria-labelledby="form-title" on.close={on.close()}>
+  // Unlike a Dialog, this stays open at a stray click outside, which would lose what was typed.
+  <AlertDialog aria-labelledby="form-title" on.close={on.close()}>
     // allow(unchecked-edit): It can't be sent once the building has changed underneath it.
     <form on.submit={save(form)}>
       <h2 id="form-title">
@@ -50,5 +51,5 @@ pub view BuildingForm(existing: Building?, on.close) {
         <button class="primary" disabled={@is_outdated}>"Save"</button>
       </footer>
     </form>
-  </Dialog>
+  </AlertDialog>
 }
