@@ -44,6 +44,14 @@ test "any degree's supply can be typed, and its point removed again" {
   expect drawn_curve(tab) == "-20,-100 15,-50"
 }
 
+test "a supply that's typed is kept when a finger picks another day" {
+  tab = open_network()
+  tab.type("Supply to send", "99")
+  tab.finger_down(css(".plot svg"), 10.0, -25.0)
+  tab.finger_up()
+  expect drawn_curve(tab) == "-20,-100 -6,-99 15,-50" and tab.value("Outdoor temperature") == "10"
+}
+
 test "a supply that the plant can't send is turned down" {
   tab = open_network()
   tab.type("Supply to send", each("121", "29", "70.5", "hot", ""))
