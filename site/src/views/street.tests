@@ -52,6 +52,26 @@ test "a supply that's typed is kept when a finger picks another day" {
   expect drawn_curve(tab) == "-20,-100 -6,-99 15,-50" and tab.value("Outdoor temperature") == "10"
 }
 
+test "however its field is left, a typed supply lands on the degree that it was typed for" {
+  set_time_limit(120s)
+  tab = open_network()
+  tab.type("Supply to send", "99")
+
+  target = each(css(".plot"), "Supply at 15 °C", "Outdoor temperature")
+  match each("click", "tap", "swipe", "focus") {
+    "click" => tab.click(target)
+    "tap" => tab.tap(target)
+    "swipe" => {
+      tab.finger_down(target, 9.0, 9.0)
+      tab.finger_move(target, 60.0, 9.0)
+      tab.finger_up()
+    }
+    else => tab.focus(target)
+  }
+
+  expect drawn_curve(tab) == "-20,-100 -6,-99 15,-50"
+}
+
 test "a supply that the plant can't send is turned down" {
   tab = open_network()
   tab.type("Supply to send", each("121", "29", "70.5", "hot", ""))
