@@ -3,6 +3,7 @@ import ../rules/curve { Curve, Point }
 import ../rules/units { Outdoor, max_supply, min_supply, nearest_supply }
 import ../state
 import ./scale
+import ./street
 import ./words
 
 // How near a press has to be to a point or to the line to take hold of it, in pixels.
@@ -44,7 +45,10 @@ pub view Plot(children: view()) {
   <div
     class="plot"
     tabindex="-1"
-    on.pointerdown={begin(event)}
+    on.pointerdown={
+      await street.finish_typing()
+      begin(event)
+    }
     on.pointermove={move(event)}
     on.pointerup={end(event, true)}
     on.pointercancel={end(event, false)}

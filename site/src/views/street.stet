@@ -1,4 +1,5 @@
 // The buildings as they'd be at the outdoor degree that's being looked at.
+import browser
 import ../rules/heat { Running }
 import ../rules/units { Outdoor, Supply, coldest, mildest }
 import ../state
@@ -41,11 +42,19 @@ view Controls() {
         min={coldest}
         max={mildest}
         value={state.outdoor}
+        on.pointerdown={await finish_typing()}
         on.input={state.look_at(value)}
       />
     </label>
     <SupplyField key={state.outdoor} outdoor={state.outdoor}/>
   </div>
+}
+
+// Enters a supply that's being typed, before another day's field takes its place. A mouse's press
+// does that by itself, but a finger's doesn't.
+pub fn finish_typing() {
+  document.get_element_by_id("supply")?.blur()
+  await next_draw()
 }
 
 // It's tied to one degree, so that a number that's half typed can't land on another.
@@ -56,6 +65,7 @@ view SupplyField(outdoor: Outdoor) {
     <label>
       "Send"
       <input
+        id="supply"
         aria-label="Supply to send"
         inputmode="numeric"
         value={@supply}
