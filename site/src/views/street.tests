@@ -87,3 +87,11 @@ test "only the building that's cold is marked, in the street and in the table" {
   expect tab.count(css(".buildings .badge")) == 1
   expect tab.has_text(css(".buildings .name:has(.badge)"), "Narrow")
 }
+
+test "the keys alone can find who sets a day's limit, and how many hours the winter spends there" {
+  // Textbook's stretch of the strip is two degrees wide, which is too narrow for a longer name.
+  tab = open_network()
+  tab.press_in("Outdoor temperature", "end")
+  expect tab.has_text(css(".readings"), "Textbook")
+  expect tab.has_text(css(".readings"), "Winter hours")
+}
