@@ -1,6 +1,7 @@
 import test_tabs { css }
 import ../helpers { drawn_curve, open_network }
 import ../rules/curve { Curve }
+import ../rules/units { outdoors }
 
 with test_tabs
 
@@ -94,4 +95,18 @@ test "the keys alone can find who sets a day's limit, and how many hours the win
   tab.press_in("Outdoor temperature", "end")
   expect tab.has_text(css(".readings"), "Textbook")
   expect tab.has_text(css(".readings"), "Winter hours")
+}
+
+test "at every degree that the keys reach, the readings say what the strips' tooltips do" {
+  set_time_limit(120s)
+  tab = open_network()
+  tab.press_in("Outdoor temperature", "home")
+  for i, outdoor in outdoors {
+    // Narrow sets the limit up to 13 °C.
+    stretch = css(".limit-strip li:nth-child({if outdoor <= 13 { 1 } else { 2 }})")
+    name = (tab.attribute(stretch, "data-tip") else "").cut(',').0
+    hours = (tab.attribute(css(".hours-strip :nth-child({i + 1})"), "data-tip") else "").cut(' ').0
+    expect tab.texts(css(".readings :nth-child(n + 5) dd")) == [name, hours]
+    tab.press("right")
+  }
 }
