@@ -18,7 +18,8 @@ It's written in Stet, whose pages are experimental. It has only been tried in Ch
 2. **Drag the curve.** Drag a point, or drag the line to add one. The arrow keys move a point,
    Delete removes it, and Escape abandons a drag. The columns are the lowest workable curve, colored
    by the building that sets it, and they turn red where your curve is too cool.
-3. **Watch the street** for each building's room temperature and valve on the day that you pick.
+3. **Watch the street** for each building's room temperature and valve on the day that you pick, and
+   for who sets that day's limit.
 4. **Point at an upgrade** to see the curve that it would allow, or press Upgrade to make it.
 5. **Export** an accepted curve, as a CSV file with a whole degree for each outdoor degree.
 

@@ -54,7 +54,7 @@ p { margin: 0; padding: 2rem 1rem 4rem; text-align: center }
   display: flex;
   flex-wrap: wrap;
   justify-content: center;
-  gap: 0 1.8rem;
+  gap: 0 1.2rem;
   margin: 0;
   padding: 0.15rem 1rem 0.45rem;
   background: #111a2c;
@@ -63,5 +63,5 @@ p { margin: 0; padding: 2rem 1rem 4rem; text-align: center }
 }
 
 .readings div { display: flex; gap: 0.4rem }
-dt { color: #a9b6cc; font-size: inherit; font-weight: 400 }
-dd { margin: 0; font-weight: 600 }
+dt { flex: none; color: #a9b6cc; font-size: inherit; font-weight: 400 }
+dd { margin: 0; font-weight: 600; overflow-wrap: anywhere }

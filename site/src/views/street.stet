@@ -84,12 +84,15 @@ view SupplyField(outdoor: Outdoor) {
 }
 
 view Readings() {
-  live lowest = state.limits[state.outdoor - coldest].supply
+  live limit = state.limits[state.outdoor - coldest]
+  live lowest = @limit.supply
 
   <dl class="readings">
     <div><dt>"Lowest workable"</dt><dd>{@lowest.map(it => words.celsius(it)) else "none"}</dd></div>
     <div><dt>"Return"</dt><dd>{words.to_a_tenth(state.day.mixed.returning)}</dd></div>
     <div><dt>"Flow"</dt><dd>"{words.cubic_meters(state.day.mixed.flow)} m³/h"</dd></div>
     <div><dt>"Pipes lose"</dt><dd>"{state.day.lost_kw.to_fixed(1)} kW"</dd></div>
+    <div><dt>"Limit set by"</dt><dd>{@limit.set_by?.name else "the plant"}</dd></div>
+    <div><dt>"Winter hours"</dt><dd>"{state.day.hours}"</dd></div>
   </dl>
 }

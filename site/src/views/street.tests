@@ -1,6 +1,8 @@
 import test_tabs { css }
 import ../helpers { drawn_curve, open_network }
+import ../rules/building { Building }
 import ../rules/curve { Curve }
+import ../rules/examples { textbook }
 import ../rules/units { outdoors }
 
 with test_tabs
@@ -12,7 +14,8 @@ test "the street shows each building and the mains at the chosen degree" {
   // They draw 1753 of 8600 liters and 1246 of 1500, and the pipes are 95 and 37.64 degrees warm.
   expect tab.texts(css(".street .valve")) == ["valve 20%", "valve 83%"]
   expect tab.texts(css(".street .indoor")) == ["20.0 °C", "20.0 °C"]
-  expect tab.texts(css(".readings dd")) == ["90 °C", "42.6 °C", "3.00 m³/h", "33.2 kW"]
+  expect tab.texts(css(".readings dd"))
+    == ["90 °C", "42.6 °C", "3.00 m³/h", "33.2 kW", "Narrow", "1"]
 }
 
 test "the street and the readings follow the chosen degree" {
@@ -21,7 +24,8 @@ test "the street and the readings follow the chosen degree" {
 
   // Sent 64 °C, they draw 1037 and 818 liters, which mix to 29.24 °C. Narrow needs 48.5 °C.
   expect tab.texts(css(".street .valve")) == ["valve 12%", "valve 54%"]
-  expect tab.texts(css(".readings dd")) == ["49 °C", "29.2 °C", "1.86 m³/h", "20.8 kW"]
+  expect tab.texts(css(".readings dd"))
+    == ["49 °C", "29.2 °C", "1.86 m³/h", "20.8 kW", "Narrow", "273"]
 }
 
 test "a building that's short of heat says how cold it gets" {
@@ -31,7 +35,8 @@ test "a building that's short of heat says how cold it gets" {
   expect tab.texts(css(".street .valve")) == ["valve 100%", "valve 100%"]
 
   // They return 8600 liters at 64.12 °C and 1500 at 25.35 °C.
-  expect tab.texts(css(".readings dd")) == ["90 °C", "58.3 °C", "10.10 m³/h", "30.6 kW"]
+  expect tab.texts(css(".readings dd"))
+    == ["90 °C", "58.3 °C", "10.10 m³/h", "30.6 kW", "Narrow", "1"]
 }
 
 test "any degree's supply can be typed, and its point removed again" {
@@ -109,4 +114,16 @@ test "at every degree that the keys reach, the readings say what the strips' too
     expect tab.texts(css(".readings :nth-child(n + 5) dd")) == [name, hours]
     tab.press("right")
   }
+}
+
+test "where the plant's coolest water is enough for all, no building is named" {
+  tab = open_network(buildings: [Building { ..textbook, radiators: 500 }])
+  tab.type("Outdoor temperature", "15")
+  expect tab.texts(css(".readings :nth-child(5) dd")) == ["the plant"]
+}
+
+test "the longest name fits among the readings on a phone" {
+  tab = open_network(buildings: [Building { ..textbook, name: "W".repeat(80) }])
+  tab.resize(360, 740)
+  expect not tab.overflows_horizontally(css(".readings"))
 }
