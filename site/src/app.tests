@@ -1,7 +1,8 @@
 import test_tabs { css, open_tab }
 import ./helpers { open_network, verdict }
 import ./rules/building { Building, Kilowatts }
-import ./rules/examples { textbook }
+import ./rules/curve { Curve }
+import ./rules/examples { narrow_pipe, textbook }
 
 with test_tabs
 
@@ -46,4 +47,16 @@ test "a district of 200 buildings is checked and ranked" {
   tab.type("Outdoor temperature", "-20")
   expect tab.count(css(".street li")) == 200
   tab.press_in("Supply at −20 °C", "down")
+}
+
+test "a building that's past the table's first page counts as much as any" {
+  buildings = List.filled_by(30, i => Building { ..textbook, id: i + 10 }) + [narrow_pipe]
+  tab = open_network(buildings: buildings, curve: Curve.straight(80, 60))
+  expect verdict(tab)[1].starts_with("Too cool for Narrow at −20 to")
+  expect tab.is_disabled("Export curve")
+  expect tab.texts(css(".ranking li strong")) == ["Narrow"]
+
+  // Thirty draw 4586 liters each, and Narrow draws all of its 1500.
+  tab.type("Outdoor temperature", "-20")
+  expect tab.texts(css(".readings dd"))[2] == "139.08 m³/h"
 }

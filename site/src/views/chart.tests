@@ -1,7 +1,7 @@
 import test_tabs { BrowserTab, css }
 import ../helpers { drawn_curve, open_network, verdict }
 import ../rules/building { Building }
-import ../rules/examples { narrow_pipe }
+import ../rules/examples { narrow_pipe, textbook }
 
 with test_tabs
 
@@ -49,6 +49,12 @@ test "a degree at which nothing works is marked up to the top of the chart" {
   expect verdict(tab) == ["No curve can work", "Even 120 °C is too cool for Narrow at −20 °C."]
   expect tab.count(css(".plot g.unworkable")) == 1 and tab.count(css("rect.short")) == 1
   expect of_column(tab, -20, ".short", "y") == -125
+}
+
+test "a building that hotter water would warm isn't named among those that nothing can" {
+  starved = Building { ..narrow_pipe, max_flow: 0.94 }
+  tab = open_network(buildings: [textbook, starved], curve: Curve.straight(60, 40))
+  expect verdict(tab) == ["No curve can work", "Even 120 °C is too cool for Narrow at −20 °C."]
 }
 
 test "where two buildings can't be heated, the strip names the one that needs hotter water" {

@@ -18,6 +18,13 @@ test "an accepted curve is exported as a whole degree for each outdoor degree" {
   expect file.body.utf8() == "outdoor_c,supply_c\n{rows.join("")}"
 }
 
+test "the file has the operator's own curve, and not today's or the lowest" {
+  tab = open_network(curve: Curve.straight(120, 85))
+  tab.click("Export curve")
+  rows = List.filled_by(36, i => "{i - 20},{120 - i}\n")
+  expect tab.downloads()[0].body.utf8() == "outdoor_c,supply_c\n{rows.join("")}"
+}
+
 test "a curve can't be exported while it's too cool, or has no buildings to be checked against" {
   expect open_network(curve: Curve.straight(89, 50)).is_disabled("Export curve")
   expect open_network(buildings: []).is_disabled("Export curve")
