@@ -69,7 +69,8 @@ degree.
   other point, and a shift moves them all as far as the plant can go.
 - **The export.** There's a file exactly when the check accepts the curve. It has that curve's whole
   degree for each checked degree, and every building gets enough heat at each. The page downloads
-  in just two places: one saves the buildings, and the other is only ever given such a file.
+  in just two places, Save CSV and Export curve. Export curve is only ever given that file, for the
+  operator's curve and all of the plan's buildings.
 - **Return water** is never warmer than supply water, for each building, warm or cold, and for the
   mix that reaches the plant.
 - **A warm building** gets its demand from the least flow that will do, which is within its maximum.
@@ -106,9 +107,9 @@ These are **only tested:**
 - That the first in the list is named when two buildings need the same supply.
 - Reading and writing the buildings' CSV.
 - All that the page draws and does, including undo, and how figures are rounded for show. The proofs
-  stop at the rules, so it's tests that show that the page gives them the buildings, curve and
-  degree that are on screen, turns a drag into the right point, and puts the export's text in the
-  file.
+  stop at the rules and the export, so it's tests that show that the page gives the other rules the
+  buildings, curve and degree that are on screen, turns a drag into the right point, and puts the
+  right text in each file that it downloads.
 
 ## The code
 

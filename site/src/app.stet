@@ -13,9 +13,12 @@ import ./views/sheet_buttons
 import ./views/street { Street }
 import ./views/verdict { Verdict }
 
-// No handler can save a curve for the plant, other than a file that passed the check.
+// No handler can save a curve for the plant, other than the file of the curve that's shown, once
+// that has passed the check against every building in the plan.
 claim before commands.download_curve(text) {
-  any acceptance.export_file(_, _) returned some(file) { file == text }
+  any acceptance.export_file(heated, followed) returned some(file) {
+    file == text and heated == state.buildings and followed == state.shown_curve
+  }
 }
 
 claim never uses Files.download except [commands.download_curve, sheet_buttons.download_buildings]
