@@ -12,6 +12,26 @@ It's written in Stet, whose pages are experimental. It has only been tried in Ch
     stet prove          # proves the claims
     stet release        # writes the site to site/dist
 
+## Open questions for the owner
+
+1. **Should the check keep a margin?** It assumes that every building gets water as hot as it left the
+   plant, so the lowest curve can be exported with less than a degree to spare. But on the sample's
+   lowest curve, the supply pipe's own loss cools the water by about 4 degrees at −20 °C, and 4
+   degrees less leaves Old School at 16.8 °C and not 18. The page only says to leave a margin. It
+   could take one as a setting, or each building's distance from the plant.
+2. **Is the lowest curve the aim, or the least loss?** At its limit, a building with small radiators
+   and a large flow sends back a lot of hot water. So a warmer curve can lose less than the lowest,
+   and an upgrade can show a negative saving. In a third of 400 random districts of three buildings,
+   2 degrees warmer lost less, by up to 2%. The page draws only the lowest, as the brief asks.
+3. **Is one saved plan enough?** Remove all buildings, Load the sample and Open CSV don't ask first,
+   and what they replace is gone after a reload or another tab's change. A killed browser can lose
+   the last minute's changes, and a reload loses a form that's open. A saved plan that can't be read
+   is set aside at the next change, where only the browser's tools can reach it. The page could ask
+   first, keep earlier plans, or save the whole plan as a file.
+4. **What is today's curve for a new district?** It stays the sample's until you press "Make yours
+   today's curve", so savings are at first measured from a made-up curve, even one that would leave
+   buildings cold. The page could show no saving until it's been set.
+
 ## Using it
 
 1. **Enter the buildings** in the table, or open a CSV file. It starts with a made-up district.
@@ -23,7 +43,7 @@ It's written in Stet, whose pages are experimental. It has only been tried in Ch
 4. **Point at an upgrade** to see the curve that it would allow, or press Upgrade to make it.
 5. **Export** an accepted curve, as a CSV file with a whole degree for each outdoor degree.
 
-Every change to the plan can be undone until the page is reloaded or another tab changes it. A tab
+The last 200 changes can be undone, until the page is reloaded or another tab changes the plan. A tab
 that has missed another's change catches up at the next change or export, and asks you to try again.
 
 A CSV file of buildings has the columns that Save CSV writes. It may leave out `room_c`, for rooms at
