@@ -12,36 +12,37 @@ It's written in Stet, whose pages are experimental. It has only been tried in Ch
     stet prove          # proves the claims
     stet release        # writes the site to site/dist
 
-## Open questions for the owner
+## Two limits
 
-1. **Should the check keep a margin?** It assumes that every building gets water as hot as it left the
-   plant, so the lowest curve can be exported with less than a degree to spare. But on the sample's
-   lowest curve, the supply pipe's own loss cools the water by about 4 degrees at −20 °C, and 4
-   degrees less leaves Old School at 16.8 °C and not 18. The page only says to leave a margin. It
-   could take one as a setting, or each building's distance from the plant.
-2. **Is the lowest curve the aim, or the least loss?** At its limit, a building with small radiators
-   and a large flow sends back a lot of hot water. So a warmer curve can lose less than the lowest,
-   and an upgrade can show a negative saving. In a third of 400 random districts of three buildings,
-   2 degrees warmer lost less, by up to 2%. The page draws only the lowest, as the brief asks.
-3. **Is one saved plan enough?** Remove all buildings, Load the sample and Open CSV don't ask first,
-   and what they replace is gone after a reload or another tab's change. A killed browser can lose
-   the last minute's changes, and a reload loses a form that's open. A saved plan that can't be read
-   is set aside at the next change, where only the browser's tools can reach it. The page could ask
-   first, keep earlier plans, or save the whole plan as a file.
-4. **What is today's curve for a new district?** It stays the sample's until you press "Make yours
-   today's curve", so savings are at first measured from a made-up curve, even one that would leave
-   buildings cold. The page could show no saving until it's been set.
+1. **The lowest curve is the aim, and it isn't always the one that loses least.** At its limit, a
+   building with small radiators and a large flow sends back a lot of hot water. So a warmer curve can
+   lose a little less than the lowest, and an upgrade can lose heat. It then reads "loses 19.4 MWh
+   more", and keeps its rank. No curve of least loss is drawn.
+2. **One plan is saved, and nothing asks first.** What Remove all buildings, Load the sample and Open
+   CSV replace is gone after a reload or another tab's change. A killed browser can lose the last
+   minute's changes, and a reload loses a form that's open. A saved plan that can't be read is set
+   aside at the next change, where only the browser's tools can reach it.
 
 ## Using it
 
 1. **Enter the buildings** in the table, or open a CSV file. It starts with a made-up district.
-2. **Drag the curve.** Drag a point, or drag the line to add one. The arrow keys move a point,
+2. **Set the margin,** "Cooling on the way", beside the pipes' settings. It's in whole degrees from 0
+   to 10, and it's 0 in the sample and in a plan that was saved without one. Opening a file or
+   removing buildings keeps it, and changing it moves no point of your curve or of today's. An
+   accepted verdict says which margin it allows for.
+3. **Drag the curve.** Drag a point, or drag the line to add one. The arrow keys move a point,
    Delete removes it, and Escape abandons a drag. The columns are the lowest workable curve, colored
-   by the building that sets it, and they turn red where your curve is too cool.
-3. **Watch the street** for each building's room temperature and valve on the day that you pick, and
+   by the building that sets it, and they turn red where your curve is too cool. Labels never overlap:
+   a point that's close to a labeled one goes without, and the selected point always has its own.
+4. **Watch the street** for each building's room temperature and valve on the day that you pick, and
    for who sets that day's limit.
-4. **Point at an upgrade** to see the curve that it would allow, or press Upgrade to make it.
-5. **Export** an accepted curve, as a CSV file with a whole degree for each outdoor degree.
+5. **Point at an upgrade** to see the curve that it would allow, or press Upgrade to make it.
+6. **Export** an accepted curve, as a CSV file with a whole degree for each outdoor degree.
+
+Savings are measured from **today's curve**. Opening a CSV file or removing the last building drops it
+if it still has the sample's points, and any other stays. With none, nothing is drawn for today or
+compared with it, until you draw the curve that the plant runs now and press "Make yours today's
+curve". Undo and Load the sample bring it back.
 
 The last 200 changes can be undone, until the page is reloaded or another tab changes the plan. A tab
 that has missed another's change catches up at the next change or export, and asks you to try again.
@@ -50,6 +51,9 @@ A CSV file of buildings has the columns that Save CSV writes. It may leave out `
 20 °C, but only if it has no other column that could be meant for it. Between semicolons, tabs or
 bars, its figures may have a decimal comma, and one such as 1.500 or 1,500 is refused, since it could
 be two numbers.
+
+A supply or a setting that's refused gives its range, and changes nothing. A CSV file that's refused
+says which line and column is wrong, and what's allowed there.
 
 ## The model
 
@@ -64,16 +68,21 @@ follows for a warm building's valve and a cold one's rooms.
   the water brings its demand and the radiators pass that on.
 - The checked degrees are the 36 whole ones from −20 to 15 °C. The plant sends 30 to 120 °C. Between
   the curve's points, the supply is rounded down before it's checked.
-- Both pipes lose heat to ground at 5 °C. A winter is 5,088 hours on one of three bell curves, which
-  aren't any real place's weather.
+- Every building gets water that's cooler than the plant sends by the **margin**, even if that's under
+  30 °C or cooler than its rooms should be. Its flow, return and rooms are solved with that water, and
+  the check, the export, the lowest curve, the limits and the upgrades all go by it. The curve, the
+  exported file, "Lowest workable" and "Needs supply" give what the plant sends.
+- Both pipes lose heat to ground at 5 °C, the supply pipe at the temperature sent and the return pipe
+  at the return as solved. All three curves' losses use the same margin. A winter is 5,088 hours on
+  one of three bell curves, which aren't any real place's weather.
 - The building that sets a limit is the one that needs the hottest water, even if that's more than
   the plant can send. If two need the same, it's the first in the list.
 - An upgrade enlarges one building's radiators by the chosen share. Upgrades are ranked by how many
   unworkable degrees they make workable, and then by the average drop over the 36 degrees. The heat
   saved is shown too, and can be in another order, since bigger radiators also cool the return.
 
-Hot tap water, heat exchangers, wind, pumping and the water's cooling on its way to a building are
-all left out. A real network needs a margin for them.
+The margin covers the water's cooling on its way, and is the same for every building and every day.
+Hot tap water, heat exchangers, wind and pumping are left out, so a real network needs room for them.
 
 ## The rules, and how they're kept
 
