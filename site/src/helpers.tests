@@ -25,3 +25,20 @@ pub fn verdict(tab: BrowserTab) -> List<Text> { tab.texts(css(".verdict p > *"))
 
 // The points of the line that's drawn, with each supply negated.
 pub fn drawn_curve(tab: BrowserTab) -> Text? { tab.attribute(css("polyline.supply"), "points") }
+
+pub fn open_file(tab: BrowserTab, text: Str) {
+  tab.add_file("list.csv", "text/csv", text.bytes)
+  tab.type(css("input[type=file]"), "list.csv")
+}
+
+// Opens a file of these lines, each with a name, a demand, a size of radiators and a flow.
+pub fn open_lines(tab: BrowserTab, lines: [Text]) {
+  open_file(tab, "name,demand_kw,radiators_kw,max_flow_m3h\n{lines.join("\n")}\n")
+}
+
+// Types into the building's form, from its first field on.
+pub fn fill_in(tab: BrowserTab, entries: [Str]) {
+  for i, entry in entries {
+    tab.type(css("dialog label:nth-of-type({i + 1}) input"), entry)
+  }
+}

@@ -1,5 +1,5 @@
 import test_tabs { BrowserTab, css, open_tab }
-import ../helpers { open_network, verdict }
+import ../helpers { fill_in, open_network, verdict }
 import ../rules/building { Building }
 import ../rules/examples { narrow_pipe }
 
@@ -7,12 +7,6 @@ with test_tabs
 
 fn cells(tab: BrowserTab, column: Int) -> List<Text> {
   tab.texts(css(".buildings tbody tr > :nth-child({column})"))
-}
-
-fn fill_in(tab: BrowserTab, entries: [Str]) {
-  for i, entry in entries {
-    tab.type(css("dialog label:nth-of-type({i + 1}) input"), entry)
-  }
 }
 
 test "the table has what was entered, and what was solved at the chosen degree" {

@@ -1,14 +1,9 @@
-import test_tabs { BrowserTab, css }
-import ../helpers { open_network }
+import test_tabs { css }
+import ../helpers { open_file, open_network }
 
 with test_tabs
 
 const header = "name,demand_kw,radiators_kw,max_flow_m3h,room_c"
-
-fn open_file(tab: BrowserTab, text: Str) {
-  tab.add_file("list.csv", "text/csv", text.bytes)
-  tab.type(css("input[type=file]"), "list.csv")
-}
 
 test "a file takes the place of the buildings, until it's undone" {
   tab = open_network()
