@@ -12,9 +12,10 @@ import ./rules/plan { Plan }
 pub fn open_network(
   buildings: List<Building> = [textbook, narrow_pipe],
   curve: Curve = Curve.straight(100, 50),
+  today: Curve = Curve.straight(100, 50),
 ) -> BrowserTab {
   pipes = Pipes { route: 1000, leakage: 0.25 }
-  plan = Plan { buildings, pipes, winter: :typical, curve, today: Curve.straight(100, 50) }
+  plan = Plan { buildings, pipes, winter: :typical, curve, today }
   tab = open_blank_tab()
   tab.store(:local, "heating-plan", json.encode(plan))
   tab.visit("/")

@@ -1,6 +1,6 @@
 import json
 import test_tabs { BrowserTab, css, open_tab }
-import ./helpers { open_network }
+import ./helpers { fill_in, open_lines, open_network }
 
 with test_tabs
 
@@ -65,10 +65,7 @@ test "no control acts on a plan that's out of date, and the tab says so and catc
 test "a form that's saved in a tab that was frozen stays open, and then loses no building" {
   tab = open_network()
   tab.click("Add a building")
-  for i, entry in ["Depot", "50", "60", "2"] {
-    tab.type(css("dialog label:nth-of-type({i + 1}) input"), entry)
-  }
-
+  fill_in(tab, ["Depot", "50", "60", "2"])
   miss_a_save(tab)
   tab.click("Save")
   expect saved_plan(tab) == sample.district
@@ -85,4 +82,30 @@ test "changes that the browser has no room for stay on the page, and are saved o
   tab.set_storage_full(false)
   tab.click("All +1°")
   expect saved_plan(tab).buildings.size == 1 and saved_plan(tab).curve == Curve.straight(102, 52)
+}
+
+test "the sample's curve goes whenever the whole list does, and no other curve for today ever goes" {
+  set_time_limit(120s)
+  nearly_sample = sample.district.curve.with_point(Point { outdoor: 15, supply: 71 })
+  start = each(sample.district.curve, nearly_sample)
+  tab = open_network(today: start)
+  before = saved_plan(tab)
+
+  (controls, lines, is_list_gone): (List<Text>, List<Text>, Bool) = each(
+    (["Remove all buildings"], [], true),
+    (["Remove Narrow", "Remove Textbook"], [], true),
+    ([], ["Depot,50,60,2"], true),
+    ([], ["Textbook,100,100,8.6", "Narrow,100,200,1.5"], true),
+    ([], ["Depot,0,60,2"], false),
+    (["Upgrade Narrow", "Remove Textbook", "Drop to lowest"], [], false),
+  )
+  for control in controls { tab.click(control) }
+  if not lines.is_empty() { open_lines(tab, lines) }
+
+  is_dropped = is_list_gone and start == sample.district.curve
+  expect tab.count(css(".chart .today")) == if is_dropped { 0 } else { 2 }
+  expect is_dropped or saved_plan(tab).today == start
+
+  while not tab.is_disabled("Undo") { tab.click("Undo") }
+  expect saved_plan(tab) == before
 }
