@@ -3,6 +3,7 @@ import json { Json }
 import ./building { Building }
 import ./curve { Curve }
 import ./network { Pipes }
+import ./sample
 import ./winter { Winter }
 
 pub data Plan {
@@ -10,8 +11,8 @@ pub data Plan {
   pipes: Pipes,
   winter: Winter,
   curve: Curve,
-  // The curve that savings are measured from.
-  today: Curve,
+  // The curve that savings are measured from, if there is one.
+  today: Curve?,
 } where Set.of(buildings.map(building => building.id)).size == buildings.size
 
 pub Plan is Json
@@ -41,7 +42,21 @@ pub fn Plan.put(edit self, building: Building) {
 
 pub fn Plan.remove(edit self, id: Int) {
   claim @buildings == (old @buildings).filter(building => building.id != id)
-  claim identical(self, Plan { ..old self, buildings: @buildings })
+  claim @today == if @buildings.is_empty() { unless_sample(old @today) } else { old @today }
+  claim identical(self, Plan { ..old self, buildings: @buildings, today: @today })
 
   @buildings.retain(building => building.id != id)
+  if @buildings.is_empty() { @replace_buildings([]) }
+}
+
+// The sample's curve is made up, so another district's savings mustn't be measured from it.
+pub fn Plan.replace_buildings(edit self, take buildings: List<Building>) {
+  claim identical(self, Plan { ..old self, buildings, today: unless_sample(old @today) })
+
+  @buildings = buildings
+  if @today == sample.as_run { @today = none }
+}
+
+spec fn unless_sample(today: Curve?) -> Curve? {
+  if today?.points == sample.district.curve.points { none } else { today }
 }

@@ -5,7 +5,7 @@ import ./curve { Curve, Point }
 import ./network { Pipes }
 import ./plan { Plan }
 
-const as_run = Curve.straight(115, 70)
+pub const as_run = Curve.straight(115, 70)
   .with_point(Point { outdoor: -13, supply: 105 })
   .with_point(Point { outdoor: -6, supply: 93 })
   .with_point(Point { outdoor: 1, supply: 82 })

@@ -5,8 +5,8 @@ import ../state
 import ./words
 
 live yours = network.megawatt_hours_lost(state.degrees)
-live today = state.losses(state.buildings, state.today)
-live most = max(max(@yours, @today), max(state.lowest_losses else 0.0, 0.001))
+live today = state.today.map(it => state.losses(state.buildings, it))
+live most = max(max(@yours, @today else 0.0), max(state.lowest_losses else 0.0, 0.001))
 
 pub view Losses() {
   <section class="panel losses" aria-labelledby="losses-title">
@@ -26,11 +26,17 @@ pub view Losses() {
       <p class="muted">"Losses are totaled once there’s a building to heat."</p>
     } else {
       <p class="total"><strong>{words.energy(@yours)}</strong>" from October to April"</p>
-      <p class="saving" class.success={state.is_accepted and @yours < @today}>
-        {comparison(@yours, @today, state.is_accepted)}
-      </p>
+      if @today is some(today) {
+        <p class="saving" class.success={state.is_accepted and @yours < today}>
+          {comparison(@yours, today, state.is_accepted)}
+        </p>
+      } else {
+        <p class="muted">
+          "To see what you save, draw the curve that the plant runs now, and press “Make yours today’s curve”."
+        </p>
+      }
       <dl>
-        <Bar kind="today" label="Today’s curve" lost={@today}/>
+        if @today is not none { <Bar kind="today" label="Today’s curve" lost={@today}/> }
         <Bar kind="yours" label="Your curve" lost={@yours}/>
         <Bar kind="lowest" label="Lowest workable" lost={state.lowest_losses}/>
       </dl>

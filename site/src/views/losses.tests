@@ -58,7 +58,7 @@ test "buildings from a file aren't compared with the sample's curve, but with th
   expect tab.texts(css(".saving")) == ["The same as today."] and not tab.is_visible(asks_for_today)
   dotted = tab.attribute(css("polyline.today"), "points")
   open_lines(tab, ["Mill,100,100,1.2"])
-  expect tab.texts(css(".buildings .name")) == ["Mill"]
+  expect tab.texts(css(".street strong")) == ["Mill"]
   expect signs_of_today(tab) == 4 and tab.attribute(css("polyline.today"), "points") == dotted
 }
 

@@ -60,7 +60,7 @@ view PipeSettings() {
 }
 
 fn remove_all() {
-  state.change_with_notice("Removed all the buildings.", it => it.buildings.clear())
+  state.change_with_notice("Removed all the buildings.", it => it.replace_buildings([]))
 }
 
 fn load_sample() {

@@ -33,13 +33,13 @@ action open(file: File) {
   }
 
   if buildings.is_empty() { return refuse("It has no buildings in it.") }
-  if buildings == state.buildings {
-    toasts.show("That file has the buildings that are already here.")
-  } else {
+  if buildings != state.buildings {
     state.change_with_notice(
       "Opened {buildings.size.with_noun("building", "buildings")} in place of the old list.",
-      it => it.buildings = buildings,
+      it => it.replace_buildings(buildings),
     )
+  } else if state.change(it => it.replace_buildings(buildings)) {
+    toasts.show("That file has the buildings that are already here.")
   }
 }
 
