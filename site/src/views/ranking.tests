@@ -1,5 +1,5 @@
-import test_tabs { css }
-import ../helpers { open_network }
+import test_tabs { css, open_tab }
+import ../helpers { open_lines, open_network }
 import ../rules/building { Building }
 import ../rules/examples { narrow_pipe, textbook }
 
@@ -51,4 +51,14 @@ test "the page says that other buildings gain nothing only if there are some" {
 
   roomy = Building { ..textbook, id: 3, radiators: 500 }
   expect open_network(buildings: [textbook, roomy]).has_text(css(".ranking"), remark)
+}
+
+test "an upgrade that loses heat says so, and keeps its rank" {
+  tab = open_tab("/")
+  open_lines(tab, ["School,100,120,1.5", "Baths,100,70,50"])
+  expect tab.texts(css(".ranking small")) == ["120 → 180 kW, loses 19.4 MWh more"]
+
+  open_lines(tab, ["School,100,120,1.5", "Baths,100,66,50"])
+  expect tab.texts(css(".ranking small"))
+    == ["120 → 180 kW, loses 20.9 MWh more", "66 → 99 kW, saves 129.6 MWh"]
 }
