@@ -1,6 +1,6 @@
-import test_tabs { css, open_tab }
+import test_tabs { BrowserTab, css, open_tab }
 import ../helpers { open_lines, open_network }
-import ../rules/building { Building }
+import ../rules/building { Building, Kilowatts }
 import ../rules/examples { narrow_pipe, textbook }
 
 with test_tabs
@@ -61,4 +61,30 @@ test "an upgrade that loses heat says so, and keeps its rank" {
   open_lines(tab, ["School,100,120,1.5", "Baths,100,66,50"])
   expect tab.texts(css(".ranking small"))
     == ["120 → 180 kW, loses 20.9 MWh more", "66 → 99 kW, saves 129.6 MWh"]
+}
+
+fn figure_in(text: Str) -> F64 {
+  text.split(' ').list().filter_map(word => word.to_float()).last() else panic("there's a figure")
+}
+
+fn lowest_loss(tab: BrowserTab) -> F64 { figure_in(tab.texts(css(".losses .lowest dd"))[0]) }
+
+test "each upgrade says which way the lowest loss goes when it's made, and how far" (size: u8) {
+  set_time_limit(120s)
+
+  // With small radiators and a large flow, it sends back a lot of hot water near its limit.
+  baths = Building { ..textbook, radiators: Kilowatts.units(560 + Int(size)), max_flow: 50 }
+  tab = open_network(buildings: [baths, Building { ..narrow_pipe, radiators: 120 }])
+  before = lowest_loss(tab)
+  for i, name in tab.texts(css(".ranking li strong")) {
+    said = tab.texts(css(".ranking small"))[i]
+    tab.click("Upgrade {name}")
+    fall = before - lowest_loss(tab)
+    tab.click("Undo")
+
+    // The three figures are each rounded to a tenth.
+    expect figure_in(said) >= 0.0
+    expect figure_in(said).is_near(if said.contains("saves") { fall } else { -fall }, 0.15)
+    expect said.contains("saves") != said.ends_with("MWh more")
+  }
 }
