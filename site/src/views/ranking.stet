@@ -58,7 +58,7 @@ view Row(upgrade: Upgrade) {
       <span class="drop">{drop(upgrade)}</span>
       <small>
         "{words.plain(upgrade.before.radiators)} → {words.plain(upgrade.after.radiators)} kW"
-        if @saving is some(saved) { ", saves {words.energy(saved)}" }
+        if @saving is some(saved) { ", {saves_or_loses(saved)}" }
       </small>
     </div>
     // The second click of a double click would land on whichever upgrade is then in this place.
@@ -87,6 +87,10 @@ fn drop(upgrade: Upgrade) -> Text {
 
   average = F64(upgrade.total_drop) / F64(outdoors.size)
   "{average.to_fixed(2)}° lower on average, {upgrade.largest_drop}° at most"
+}
+
+fn saves_or_loses(saved: F64) -> Text {
+  if saved < 0.0 { "loses {words.energy(-saved)} more" } else { "saves {words.energy(saved)}" }
 }
 
 // This compares the lowest workable curves before and after, so it's none if either is missing.
