@@ -1,6 +1,6 @@
 import test_tabs { BrowserTab, css, open_tab }
 import ../helpers { open_lines, open_network }
-import ../rules/building { Building, Kilowatts }
+import ../rules/building { Building }
 import ../rules/examples { narrow_pipe, textbook }
 
 with test_tabs
@@ -69,11 +69,11 @@ fn figure_in(text: Str) -> F64 {
 
 fn lowest_loss(tab: BrowserTab) -> F64 { figure_in(tab.texts(css(".losses .lowest dd"))[0]) }
 
-test "each upgrade says which way the lowest loss goes when it's made, and how far" (size: u8) {
+test "each upgrade says which way the lowest loss goes when it's made, and how far" {
   set_time_limit(120s)
 
   // With small radiators and a large flow, it sends back a lot of hot water near its limit.
-  baths = Building { ..textbook, radiators: Kilowatts.units(560 + Int(size)), max_flow: 50 }
+  baths = Building { ..textbook, radiators: each(50, 56.9, 62, 80), max_flow: 50 }
   tab = open_network(buildings: [baths, Building { ..narrow_pipe, radiators: 120 }])
   before = lowest_loss(tab)
   for i, name in tab.texts(css(".ranking li strong")) {
