@@ -1,5 +1,5 @@
 import test_tabs { css, open_tab }
-import ./helpers { open_network, verdict }
+import ./helpers { messages, open_network, verdict }
 import ./rules/building { Building, Kilowatts }
 import ./rules/curve { Curve }
 import ./rules/examples { narrow_pipe, textbook }
@@ -59,4 +59,16 @@ test "a building that's past the table's first page counts as much as any" {
   // Thirty draw 4586 liters each, and Narrow draws all of its 1500.
   tab.type("Outdoor temperature", "-20")
   expect tab.texts(css(".readings dd"))[2] == "139.08 m³/h"
+}
+
+test "a supply, a route or a pipes' loss that's refused gives its range" {
+  (field, entry, range) = each(
+    ("Supply to send", "121", "30 to 120"),
+    ("Route length, m", "0", "1 to 500000"),
+    ("Loss from each pipe, W/m·K", "50", "0.01 to 5"),
+  )
+  tab = open_tab("/")
+  tab.type(field, entry)
+  tab.press("enter")
+  expect messages(tab).map(it => it.contains(range)) == [true]
 }

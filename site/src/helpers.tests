@@ -24,6 +24,9 @@ pub fn open_network(
 
 pub fn verdict(tab: BrowserTab) -> List<Text> { tab.texts(css(".verdict p > *")) }
 
+// The page's own notices, and any that Stet shows for it.
+pub fn messages(tab: BrowserTab) -> List<Text> { tab.texts(css(".toast, #notices > *")) }
+
 // The points of the line that's drawn, with each supply negated.
 pub fn drawn_curve(tab: BrowserTab) -> Text? { tab.attribute(css("polyline.supply"), "points") }
 
