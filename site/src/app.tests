@@ -72,3 +72,33 @@ test "a supply, a route or a pipes' loss that's refused gives its range" {
   tab.press("enter")
   expect messages(tab).map(it => it.contains(range)) == [true]
 }
+
+test "every field outside the form takes just the range that it gives for whatever it refuses" {
+  set_time_limit(120s)
+  fields: List<(Str, Str, Str, [Str; 3])> = [
+    ("Supply to send", "30", "120", ["29", "121", "70.5"]),
+    ("Route length, m", "1", "500000", ["0", "500001", "2.5"]),
+    ("Loss from each pipe, W/m·K", "0.01", "5", ["0", "5.01", "0.285"]),
+  ]
+  tab = open_network()
+  expect tab.count(css("input[inputmode]")) == fields.size
+
+  (field, low, high, near_misses) = fields[each(0..fields.size)]
+  shown = tab.value(field)
+  key = each("enter", "tab")
+  for entry in near_misses[..] + ["-1", "lots", ""] {
+    tab.type(field, entry)
+    tab.press(key)
+    expect messages(tab).map(it => it.contains("from {low} to {high}")) == [true]
+    expect tab.value(field) == shown and tab.is_disabled("Undo")
+    tab.click(css(".toast button"))
+  }
+
+  for entry in [low, high] {
+    tab.type(field, entry)
+    tab.press(key)
+    expect messages(tab).is_empty()
+    tab.reload()
+    expect tab.value(field).to_float() == entry.to_float()
+  }
+}
