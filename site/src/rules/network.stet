@@ -8,9 +8,9 @@ import ./winter { Winter }
 
 pub const ground_temperature = 5
 
-pub type Meters = Int where 1 <= it <= 500_000, "Give a whole number from 1 to 500000."
+pub type Meters = Int where 1 <= it <= 500_000
 pub type WattsAMeterDegree = Decimal(2)
-pub type Leakage = WattsAMeterDegree where 0.01 <= it <= 5, "Give a loss from 0.01 to 5."
+pub type Leakage = WattsAMeterDegree where 0.01 <= it <= 5
 
 // The route has a supply pipe and a return pipe, and `leakage` is what a meter of either loses for
 // each degree that it's warmer than the ground.

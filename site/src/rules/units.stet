@@ -12,7 +12,7 @@ pub type Outdoor = Int where coldest <= it <= mildest
 pub const outdoors: List<Outdoor> = List.filled_by(mildest - coldest + 1, i => coldest + i)
 
 // A temperature at which the plant can send water, in °C.
-pub type Supply = Int where min_supply <= it <= max_supply, "Give a whole number from 30 to 120."
+pub type Supply = Int where min_supply <= it <= max_supply
 
 // A temperature that was solved for, in hundredths of a degree, so 2150 is 21.5 °C.
 pub type Hundredths = Int where coldest * 100 <= it <= max_supply * 100

@@ -2,6 +2,7 @@
 import ../rules/network { Leakage, Meters, ground_temperature }
 import ../rules/sample
 import ../state
+import ./entry { Entry }
 
 pub view Method() {
   <section class="panel method">
@@ -28,26 +29,32 @@ pub view Method() {
 }
 
 view PipeSettings() {
-  live route: Meters = state.pipes.route
-  live leakage: Leakage = state.pipes.leakage
+  var route: Meters? = none
+  var leakage: Leakage? = none
 
   <div class="pipes">
     <h2>"Pipes"</h2>
     <label>
       "Route length, m"
-      <input
-        inputmode="numeric"
-        value={@route}
-        on.change={state.change(it => it.pipes.route = value)}
-      />
+      <Entry
+        current={state.pipes.route}
+        typed={edit @route}
+        refusal="Give the route’s length in whole meters from 1 to 500000."
+        on.enter={state.change(it => it.pipes.route = value)}
+      >
+        <input inputmode="numeric" value={edit @route}/>
+      </Entry>
     </label>
     <label>
       "Loss from each pipe, W/m·K"
-      <input
-        inputmode="decimal"
-        value={@leakage}
-        on.change={state.change(it => it.pipes.leakage = value)}
-      />
+      <Entry
+        current={state.pipes.leakage}
+        typed={edit @leakage}
+        refusal="Give a loss from 0.01 to 5 W/m·K, with at most two decimals."
+        on.enter={state.change(it => it.pipes.leakage = value)}
+      >
+        <input inputmode="decimal" value={edit @leakage}/>
+      </Entry>
     </label>
     <small class="muted">
       "A supply pipe and a return pipe, in ground at {ground_temperature} °C."

@@ -47,3 +47,16 @@ test "a notice takes back its own change, after later ones that cancel out" {
   expect tab.count(css(".street li")) == 2
   expect tab.attribute(css("polyline.supply"), "points") == "-20,-100 15,-50"
 }
+
+test "a setting is read as the operator's language writes it, and its field follows Undo" {
+  tab = open_network(language: "de")
+  tab.type("Loss from each pipe, W/m·K", "")
+  for key in ["0", ",", "5", "5", "backspace"] { tab.press(key) }
+  expect tab.is_disabled("Undo")
+  tab.press("enter")
+
+  // That's twice the 116.35 MWh at 0.25.
+  expect tab.texts(css(".total strong")) == ["232.7 MWh"]
+  tab.click("Undo")
+  expect tab.value("Loss from each pipe, W/m·K") == "0.25"
+}

@@ -3,6 +3,7 @@ import browser
 import ../rules/heat { Running }
 import ../rules/units { Outdoor, Supply, coldest, mildest }
 import ../state
+import ./entry { Entry }
 import ./house { House }
 import ./words
 
@@ -59,18 +60,19 @@ pub fn finish_typing() {
 
 // It's tied to one degree, so that a number that's half typed can't land on another.
 view SupplyField(outdoor: Outdoor) {
-  live supply: Supply = state.shown_curve.supply_at(outdoor)
+  var supply: Supply? = none
 
   <div class="sending">
     <label>
       "Send"
-      <input
-        id="supply"
-        aria-label="Supply to send"
-        inputmode="numeric"
-        value={@supply}
-        on.change={state.set_supply(outdoor, value)}
-      />
+      <Entry
+        current={state.shown_curve.supply_at(outdoor)}
+        typed={edit @supply}
+        refusal="Give the supply in whole degrees from 30 to 120."
+        on.enter={state.set_supply(outdoor, value)}
+      >
+        <input id="supply" aria-label="Supply to send" inputmode="numeric" value={edit @supply}/>
+      </Entry>
       "°C"
     </label>
     <button
