@@ -59,3 +59,50 @@ test "a heading that's misspelled is refused with its line, and the one that's w
   expect refusal(tab)
     == "Line 1 has no heading room_c, and column 5 is headed “Room_C”. Rename that column, or add one headed room_c. The headings are name, demand_kw, radiators_kw, max_flow_m3h and room_c."
 }
+
+const sound_row: List<Text> = ["Depot", "50", "60", "2", "18"]
+
+fn is_in_sentences(text: Str) -> Bool {
+  text.ends_with(".")
+    and text.split_text(". ").list().all(it => it.bytes is ['A'..='Z', ..])
+    and not ["(", ".,", "..", "field"].any(it => text.contains(it))
+}
+
+test "whichever cell is wrong, the refusal gives its line, its column and what's allowed there" {
+  set_time_limit(120s)
+  (at, allowed, mistakes): (Int, Str, List<Text>) = each(
+    (0, "1 to 80", ["W".repeat(81)]),
+    (1, "1 to 5000 kW", ["0.9", "5000.1", "10.55", "1.500", "lots"]),
+    (2, "1 to 20000 kW", ["0.9", "20000.1", "10.55", "1.500e"]),
+    (3, "0.01 to 500 m³/h", ["0", "500.01", "0.125", "-2"]),
+    (4, "16 to 25 °C", ["15", "26", "20.5", "warm"]),
+  )
+  separator = each(",", ";")
+  heading = header.split(',').list()[at]
+  tab = open_network()
+  for sound_lines, cell in mistakes + ["", "\"1", "1\"", "\"1\"1", "1\r1"] {
+    var cells = sound_row
+    cells[at] = cell
+    lines = [header.replace(",", separator)] + List.filled(sound_lines, sound_row.join(separator))
+    open_file(tab, "{lines.join("\n")}\n{cells.join(separator)}\n")
+
+    said = refusal(tab)
+    expect said.starts_with("Line {sound_lines + 2} ") and said.contains("the column {heading}")
+    expect said.contains(allowed) and is_in_sentences(said)
+  }
+}
+
+test "whichever heading is wrong, the refusal gives its line, its column and what's wanted" {
+  set_time_limit(120s)
+  at = each(0..5)
+  wanted = header.split(',').list()[at]
+  tab = open_network()
+  for blank_lines, heading in [wanted.upper_ascii(), "note", ""] {
+    headings = header.replace(wanted, heading)
+    open_file(tab, "{"\n".repeat(blank_lines)}{headings}\n{sound_row.join(",")}\n")
+
+    said = refusal(tab)
+    expect said.starts_with("Line {blank_lines + 1} ") and said.contains("no heading {wanted}")
+    expect said.contains("column {at + 1} ") and said.contains(heading) and is_in_sentences(said)
+  }
+}
