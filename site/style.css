@@ -79,3 +79,6 @@ main, .stage, .side { display: grid; grid-template-columns: minmax(0, 1fr); gap:
   .panel { padding-inline: 0.7rem }
   .masthead { padding-inline: 0.3rem }
 }
+
+/* A notice may quote a long word from a file. */
+.toast { overflow-wrap: anywhere }

@@ -6,7 +6,10 @@ pub type CubicMetersAnHour = Decimal(2)
 
 pub const max_rating: Kilowatts = 20_000
 
-pub type Name = Text where not it.is_blank() and it.size <= 80, "Give it a short name."
+pub type Name = Text
+  where not it.is_blank() and it.size <= 80,
+    "Give it a name of 1 to 80 characters, or fewer with accents."
+
 pub type Demand = Kilowatts where 1 <= it <= 5000, "Give a demand from 1 to 5000 kW."
 pub type Rating = Kilowatts where 1 <= it <= max_rating, "Give a size from 1 to 20000 kW."
 pub type Flow = CubicMetersAnHour where 0.01 <= it <= 500, "Give a flow from 0.01 to 500 m³/h."

@@ -17,9 +17,7 @@ data Figures { demand_kw: Figure, radiators_kw: Figure, max_flow_m3h: Figure, ro
 
 Figures is csv.Csv
 
-type Figure = Text
-  where not may_mark_thousands(it),
-    "could be two numbers, so leave out its mark for thousands or its third decimal"
+type Figure = Text where not may_mark_thousands(it)
 
 pub fn write(buildings: [Building]) -> Text {
   var writer = csv.Writer.for_people(',')
@@ -69,7 +67,7 @@ fn has_spare_cells(text: Str, separator: csv.Separator) -> Bool {
 }
 
 // Only the figures decide this, since a name may have a comma in it too.
-fn decimal_mark(text: Str, separator: csv.Separator) -> csv.DecimalMark {
+pub fn decimal_mark(text: Str, separator: csv.Separator) -> csv.DecimalMark {
   options = csv.RecordOptions { allow_missing: ["room_c"], trim_cells: true }
   has_comma = csv.decode<Figures>(text, separator, options).any(line => {
     "{line.demand_kw}{line.radiators_kw}{line.max_flow_m3h}{line.room_c}".has(',')
@@ -79,6 +77,6 @@ fn decimal_mark(text: Str, separator: csv.Separator) -> csv.DecimalMark {
 }
 
 // 1.500 and 1,500 are each 1500 in some countries, and one and a half in others.
-fn may_mark_thousands(figure: Str) -> Bool {
+pub fn may_mark_thousands(figure: Str) -> Bool {
   figure.bytes is [.., '.' | ',', '0'..='9', '0'..='9', '0'..='9']
 }

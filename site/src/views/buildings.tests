@@ -88,7 +88,7 @@ test "a click beside the form doesn't throw away what was typed, but Escape does
 
 test "a form with a blank or impossible entry says what's wrong, and saves nothing" {
   mistakes: List<(List<Str>, Str)> = [
-    (["  "], "Give it a short name."),
+    (["  "], "Give it a name of 1 to 80 characters, or fewer with accents."),
     (["A", "0"], "Give a demand from 1 to 5000 kW."),
     (["A", "5", "0.5"], "Give a size from 1 to 20000 kW."),
     (["A", "5", "5", "-1"], "Give a flow from 0.01 to 500 m³/h."),

@@ -3,6 +3,7 @@ import browser
 import icons { Icon }
 import uploads
 import widgets/toasts
+import ../rules/refusals
 import ../rules/sheet
 import ../state
 
@@ -27,11 +28,9 @@ fn download_buildings() {
 action open(file: File) {
   queue if running
 
-  text = await Files.read_text(file) else return refuse("It isn’t UTF-8 text.")
-  buildings = sheet.read(text) catch problem {
-    return refuse("{problem}. Save CSV shows the columns that it needs.")
-  }
-
+  text =
+    await Files.read_text(file) else return refuse("It isn’t UTF-8 text. Save it as CSV UTF-8.")
+  buildings = refusals.read_sheet(text) catch refusal { return refuse(refusal.reason) }
   if buildings.is_empty() { return refuse("It has no buildings in it.") }
   if buildings != state.buildings {
     state.change_with_notice(

@@ -15,7 +15,7 @@ test "a file takes the place of the buildings, until it's undone" {
 
 test "a file that's wrong or empty changes nothing, and says why" {
   (text, reason) = each(
-    ("{header}\nDepot,50,60,2,18\nShed,0,60,2,18\n", "line 3"),
+    ("{header}\nDepot,50,60,2,18\nShed,0,60,2,18\n", "Line 3"),
     ("{header}\n", "no buildings"),
     ("outdoor_c,supply_c\n-20,90\n", "name"),
   )
@@ -72,7 +72,7 @@ test "whichever cell is wrong, the refusal gives its line, its column and what's
   set_time_limit(120s)
   (at, allowed, mistakes): (Int, Str, List<Text>) = each(
     (0, "1 to 80", ["W".repeat(81)]),
-    (1, "1 to 5000 kW", ["0.9", "5000.1", "10.55", "1.500", "lots"]),
+    (1, "1 to 5000 kW", ["0.9", "5000.1", "10.55", "1.550", "lots"]),
     (2, "1 to 20000 kW", ["0.9", "20000.1", "10.55", "1.500e"]),
     (3, "0.01 to 500 m³/h", ["0", "500.01", "0.125", "-2"]),
     (4, "16 to 25 °C", ["15", "26", "20.5", "warm"]),
