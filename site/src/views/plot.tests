@@ -1,5 +1,6 @@
 import test_tabs { BrowserTab, css, open_tab }
 import ../helpers { drawn_curve, open_network, verdict }
+import ../rules/units { outdoors }
 
 with test_tabs
 
@@ -114,4 +115,26 @@ test "a point's handle sits on the line" {
   (plot, handle) = (tab.bounding_box(css(".plot")), tab.bounding_box("Supply at 15 °C"))
   expect (handle.x + handle.width / 2.0 - plot.x).is_near(plot.width * 35.5 / 36.0, 1.0)
   expect (handle.y + handle.height / 2.0 - plot.y).is_near(plot.height * 75.0 / 110.0, 1.0)
+}
+
+fn label_of(outdoor: Int) -> Text { "#point{outdoor} span" }
+
+fn overlapping_labels(tab: BrowserTab) -> List<(Int, Int)> {
+  shown = outdoors.filter(outdoor => tab.is_visible(css(label_of(outdoor))))
+  boxes = shown.map(outdoor => tab.bounding_box(css(label_of(outdoor))))
+  var pairs = List<(Int, Int)>()
+  for i, right in boxes {
+    for j, left in boxes[..i] {
+      is_level = left.y < right.y + right.height and right.y < left.y + left.height
+      if is_level and right.x < left.x + left.width { pairs.push((shown[j], shown[i])) }
+    }
+  }
+
+  pairs
+}
+
+test "the labels of the lowest curve's points don't overlap" {
+  tab = open_tab("/")
+  tab.click("Drop to lowest")
+  expect overlapping_labels(tab).is_empty()
 }
