@@ -1,5 +1,6 @@
 import test_tabs { BrowserTab, css, open_tab }
 import ../helpers { drawn_curve, open_network, verdict }
+import ../rules/curve { Curve, Point }
 import ../rules/units { outdoors }
 
 with test_tabs
@@ -137,4 +138,22 @@ test "the labels of the lowest curve's points don't overlap" {
   tab = open_tab("/")
   tab.click("Drop to lowest")
   expect overlapping_labels(tab).is_empty()
+}
+
+test "however close the points are, no labels overlap, and the selected point has its own" {
+  set_time_limit(120s)
+
+  // Three digits on one level are the worst case. The chart is narrowest at each of these widths.
+  var crowded = Curve.straight(100, 100)
+  for outdoor in -20..=15 by each(1, 2, 3) {
+    crowded = crowded.with_point(Point { outdoor, supply: 100 })
+  }
+
+  tab = open_network(curve: crowded)
+  tab.resize(each(320, 640, 1056), 800)
+  for selected in [-20, -14, 15] {
+    tab.type("Outdoor temperature", "{selected}")
+    tab.hover(css("#point{selected}"))
+    expect tab.is_visible(css(label_of(selected))) and overlapping_labels(tab) == []
+  }
 }
