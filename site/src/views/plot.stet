@@ -14,6 +14,7 @@ data Press { pointer: Int, water: F64, is_on_curve: Bool }
 
 pub view Plot(children: view()) {
   var press: Press? = none
+  live labeled = scale.labeled(state.shown_curve.points.map(it => it.outdoor), state.outdoor)
 
   fn begin(event: PointerEvent) {
     // A second finger mustn't take over from the first.
@@ -55,11 +56,13 @@ pub view Plot(children: view()) {
   >
     children()
     <div class="cursor" style.left="{scale.percent_across(state.outdoor)}%"></div>
-    for point in state.shown_curve.points { <Handle point={point}/> }
+    for point in state.shown_curve.points {
+      <Handle point={point} has_label={@labeled.has(point.outdoor)}/>
+    }
   </div>
 }
 
-view Handle(point: Point) {
+view Handle(point: Point, has_label: Bool) {
   fn press_key(event: KeyEvent) {
     match event.key {
       "ArrowUp" | "ArrowRight" => nudge(point.outdoor, 1)
@@ -91,7 +94,7 @@ view Handle(point: Point) {
     on.focus={state.look_at(point.outdoor)}
     on.keydown={press_key(event)}
   >
-    <span>"{point.supply}°"</span>
+    if has_label { <span>"{point.supply}°"</span> }
   </div>
 }
 

@@ -18,3 +18,26 @@ pub fn outdoor_at(across: F64) -> Outdoor {
 }
 
 pub fn water_at(down: F64) -> F64 { F64(top) - down * F64(height) }
+
+// A label is narrower than this many columns, except on a phone, where plot.css shows only one.
+const label_columns = 3
+
+// Which of the points at these degrees have room for a label.
+pub fn labeled(points: [Outdoor], selected: Outdoor) -> List<Outdoor> {
+  claim result.has(selected) == points.has(selected)
+  claim every one in result {
+    every other in result { one == other or (one - other).abs() >= label_columns }
+  }
+
+  // A label is only left out to make room for another.
+  claim every point in points { any shown in result { (point - shown).abs() < label_columns } }
+
+  var shown: List<Outdoor> = if points.has(selected) { [selected] } else { [] }
+  for point in points {
+    if shown.all(other => (point - other).abs() >= label_columns) { shown.push(point) }
+  }
+
+  shown
+}
+
+expect labeled([-20, -19, -17, 13, 14, 15], 15) == [15, -20, -17]
