@@ -24,6 +24,7 @@ live saved = storage.slot("heating-plan", sample.district, on.outside_change: fo
 
 pub live buildings = @saved.value.buildings
 pub live pipes = @saved.value.pipes
+pub live margin = @saved.value.margin
 pub live winter = @saved.value.winter
 pub live today = @saved.value.today
 pub live next_id = @saved.value.next_id()
@@ -37,13 +38,13 @@ pub live short_degrees = @checked.short_degrees
 pub live is_accepted = @checked.is_accepted
 pub live limits = lowest.limits(@buildings)
 pub live lowest_curve = lowest.curve_along(@limits)
-pub live degrees = network.run_winter(@buildings, @shown_curve, @pipes, @winter)
+pub live degrees = network.run_winter(@buildings, @shown_curve, @margin, @pipes, @winter)
 pub live day = @degrees[@outdoor - coldest]
 pub live lowest_losses = @lowest_curve.map(it => losses(@buildings, it))
 
 // The megawatt-hours that this plan's pipes would lose in its winter.
 pub fn losses(heated: [Building], followed: Curve) -> F64 {
-  network.megawatt_hours_lost(network.run_winter(heated, followed, @pipes, @winter))
+  network.megawatt_hours_lost(network.run_winter(heated, followed, @margin, @pipes, @winter))
 }
 
 pub fn look_at(chosen: Outdoor) { @outdoor = chosen }

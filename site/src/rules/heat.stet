@@ -4,7 +4,7 @@ import ./building { Building }
 import ./laws
 import ./lemmas
 import ./units {
-  Hundredths, Needed, Outdoor, Supply, beyond_any_need, coldest, max_supply, min_supply,
+  Hundredths, Margin, Needed, Outdoor, Supply, arriving, beyond_any_need, coldest, max_supply,
 }
 
 // 55 degrees times 45, which is how much warmer than the room a radiator's ends are at its rating.
@@ -33,29 +33,42 @@ pub fn stays_warm(building: Building, outdoor: Outdoor, supply: Needed) -> Bool 
 
 // A warm building's valve closes until the radiators give just what's needed. A cold one's is wide
 // open, and its rooms cool until they lose no more than they get.
-pub fn solve(building: Building, outdoor: Outdoor, supply: Supply) -> Running {
+pub fn solve(building: Building, outdoor: Outdoor, supply: Supply, margin: Margin) -> Running {
+  spec reaching = (supply - margin) * 100
+
   claim never panics
   claim terminates
-  claim result.is_warm == laws.gets_enough_heat(building, outdoor, supply * 100)
-  claim result.indoor < result.returning <= supply * 100
+  claim result.is_warm == laws.gets_enough_heat(building, outdoor, reaching)
+  claim result.indoor < result.returning <= reaching
   claim result.flow <= building.max_flow.units * 10
   claim result.is_warm == (result.indoor == building.room * 100)
   claim outdoor * 100 <= result.indoor <= building.room * 100
   claim if result.is_warm {
-    laws.is_throttled(building, outdoor, result.flow, supply * 100, result.returning)
+    laws.is_throttled(building, outdoor, result.flow, reaching, result.returning)
   } else {
     result.flow == building.max_flow.units * 10
-      and laws.settles_at(result.indoor, building, outdoor, supply * 100, result.returning)
+      and laws.settles_at(result.indoor, building, outdoor, reaching, result.returning)
   }
 
-  if stays_warm(building, outdoor, supply * 100) {
-    throttled(building, outdoor, supply * 100)
+  water = arriving(supply, margin)
+  if stays_warm(building, outdoor, water) {
+    throttled(building, outdoor, water)
   } else {
-    wide_open(building, outdoor, supply * 100)
+    wide_open(building, outdoor, water)
   }
 }
 
-// The coolest supply that keeps the building warm, which may be more than the plant can send.
+// The coolest water that the plant could send to keep the building warm, if it had no limits.
+pub fn supply_to_send(building: Building, outdoor: Outdoor, margin: Margin) -> Int {
+  claim never panics
+  claim every sent in margin * 100..=beyond_any_need {
+    laws.gets_enough_heat(building, outdoor, sent - margin * 100) == (sent >= result)
+  }
+
+  supply_needed(building, outdoor) + margin * 100
+}
+
+// The coolest water that keeps the building warm once it has arrived.
 pub fn supply_needed(building: Building, outdoor: Outdoor) -> Needed {
   claim never panics
   claim every supply: Needed {
@@ -97,7 +110,7 @@ fn throttled(building: Building, outdoor: Outdoor, supply: Hundredths) -> Runnin
 }
 
 fn wide_open(building: Building, outdoor: Outdoor, supply: Hundredths) -> Running {
-  proved require supply >= min_supply * 100, not laws.gets_enough_heat(building, outdoor, supply)
+  proved require supply > outdoor * 100, not laws.gets_enough_heat(building, outdoor, supply)
   claim never panics
   claim not result.is_warm and outdoor * 100 <= result.indoor < building.room * 100
   claim result.indoor < result.returning <= supply and result.flow == max_flow(building)

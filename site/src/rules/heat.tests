@@ -1,26 +1,26 @@
 import ./examples { textbook }
 
 test "radiators run at their rating when the building needs just that" {
-  running = solve(textbook, -20, 75)
+  running = solve(textbook, -20, 75, 0)
   expect running == Running { is_warm: true, flow: 8599, returning: 6500, indoor: 2000 }
   expect supply_needed(textbook, -20) == 7500
 }
 
 test "hotter water returns cooler, and less of it is drawn" {
   // The ends' excess has to multiply to 55 × 45, and 2475 / 75 is 33.
-  running = solve(textbook, -20, 95)
+  running = solve(textbook, -20, 95, 0)
   expect (running.returning, running.flow) == (5300, 2048)
 }
 
 test "a building is throttled just as far, whatever its rooms are kept at" {
   // The water is 75 degrees above the room each time, as it is in the test above.
   room = each(16..=25)
-  running = solve(Building { ..textbook, room }, -20, room + 75)
+  running = solve(Building { ..textbook, room }, -20, room + 75, 0)
   expect (running.returning, running.flow) == ((room + 33) * 100, 2048)
 }
 
 test "a degree too cool opens the valve and chills the rooms" {
-  running = solve(textbook, -20, 74)
+  running = solve(textbook, -20, 74, 0)
   expect not running.is_warm and running.flow == 8600
 
   // Each degree indoors takes 2.066 degrees of supply here, so the rooms lose 0.484.
@@ -43,9 +43,9 @@ test "the extremes of every field can be solved" {
     room: each(16, 25),
   }
 
-  supply = each(30, 120)
-  running = solve(building, each(-20, 15), supply)
-  expect running.returning <= supply * 100
+  (supply, margin) = (each(30, 120), each(0, 10))
+  running = solve(building, each(-20, 15), supply, margin)
+  expect running.returning <= (supply - margin) * 100
   expect (F64(supply_needed(building, -20)) / 100.0).is_near(textbook_supply(building, -20), 0.021)
 }
 
@@ -69,4 +69,18 @@ test "a demand that comes to a whole number of watts isn't rounded up" {
   hut = Building { ..textbook, demand: 1.6, radiators: 1, max_flow: 0.01 }
   expect supply_needed(hut, 9) == 7179
   expect textbook_supply(hut, 9).is_near(71.79, 0.021)
+}
+
+test "a building is solved with the water that reaches it, and asks the plant for more" {
+  expect solve(textbook, -20, 79, 4) == solve(textbook, -20, 75, 0)
+  expect not solve(textbook, -20, 78, 4).is_warm
+  expect supply_to_send(textbook, -20, 4) == 7900
+}
+
+test "water that arrives cooler than the rooms should be still gives them a little heat" {
+  // At 16.1 °C it loses 6.7 kW, which cools 14 m³/h by 0.41 degrees.
+  home = Building { ..textbook, demand: 260, radiators: 235, max_flow: 14, room: 23 }
+  running = solve(home, 15, 30, 10)
+  expect not running.is_warm and running.flow == 14_000
+  expect (running.indoor / 10, running.returning / 10) == (161, 195)
 }

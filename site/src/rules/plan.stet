@@ -4,11 +4,13 @@ import ./building { Building }
 import ./curve { Curve }
 import ./network { Pipes }
 import ./sample
+import ./units { Margin }
 import ./winter { Winter }
 
 pub data Plan {
   buildings: List<Building>,
   pipes: Pipes,
+  margin: Margin = 0,
   winter: Winter,
   curve: Curve,
   // The curve that savings are measured from, if there is one.

@@ -14,6 +14,11 @@ pub const outdoors: List<Outdoor> = List.filled_by(mildest - coldest + 1, i => c
 // A temperature at which the plant can send water, in °C.
 pub type Supply = Int where min_supply <= it <= max_supply
 
+pub const max_margin = 10
+
+// How many degrees the water is taken to cool on its way from the plant to any building.
+pub type Margin = Int where 0 <= it <= max_margin
+
 // A temperature that was solved for, in hundredths of a degree, so 2150 is 21.5 °C.
 pub type Hundredths = Int where coldest * 100 <= it <= max_supply * 100
 
@@ -24,3 +29,6 @@ pub const beyond_any_need = 500_000 * 100
 pub type Needed = Int where coldest * 100 <= it <= beyond_any_need
 
 pub fn nearest_supply(degrees: Int) -> Supply { degrees.clamp(min_supply, max_supply) }
+
+// The water that reaches a building when the plant sends `supply`.
+pub fn arriving(supply: Supply, margin: Margin) -> Hundredths { (supply - margin) * 100 }

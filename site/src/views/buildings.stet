@@ -4,7 +4,7 @@ import icons { Icon }
 import extra/data_table { column }
 import ../rules/building { Building, CubicMetersAnHour, Kilowatts }
 import ../rules/heat
-import ../rules/units { Outdoor, Supply, max_supply, min_supply }
+import ../rules/units { Margin, Outdoor, Supply, max_supply, min_supply }
 import ../state
 import ./building_form { BuildingForm }
 import ./colors { tint }
@@ -47,7 +47,8 @@ const columns = [
 var form = Form.closed
 
 pub view Buildings() {
-  live rows = state.buildings.map(building => solved(building, state.outdoor, state.day.supply))
+  live rows =
+    state.buildings.map(building => solved(building, state.outdoor, state.day.supply, state.margin))
   live table = data_table.table(@rows, row => "{row.id}", columns)
 
   <section class="panel buildings" aria-labelledby="buildings-title">
@@ -120,8 +121,8 @@ view Actions(id: Int, name: Str) {
   </span>
 }
 
-fn solved(building: Building, outdoor: Outdoor, supply: Supply) -> Row {
-  running = heat.solve(building, outdoor, supply)
+fn solved(building: Building, outdoor: Outdoor, supply: Supply, margin: Margin) -> Row {
+  running = heat.solve(building, outdoor, supply, margin)
   Row {
     id: building.id,
     name: building.name,
@@ -129,7 +130,7 @@ fn solved(building: Building, outdoor: Outdoor, supply: Supply) -> Row {
     radiators: building.radiators,
     max_flow: building.max_flow,
     room: building.room,
-    needed: heat.supply_needed(building, outdoor),
+    needed: heat.supply_to_send(building, outdoor, margin),
     flow: running.flow,
     returning: running.returning,
     is_warm: running.is_warm,

@@ -30,7 +30,9 @@ pub fn labeled(points: [Outdoor], selected: Outdoor) -> List<Outdoor> {
   }
 
   // A label is only left out to make room for another.
-  claim every point in points { any shown in result { (point - shown).abs() < label_columns } }
+  claim every point in points {
+    any shown in result { (point - shown).abs() < label_columns }
+  }
 
   var shown: List<Outdoor> = if points.has(selected) { [selected] } else { [] }
   for point in points {

@@ -17,7 +17,7 @@ pub view Street() {
       for building in state.buildings {
         <House
           building={building}
-          running={heat.solve(building, state.outdoor, state.day.supply)}
+          running={heat.solve(building, state.outdoor, state.day.supply, state.margin)}
           share={F64(building.demand.units) / F64(@largest)}
         />
       }
