@@ -14,10 +14,13 @@ import ./views/street { Street }
 import ./views/verdict { Verdict }
 
 // No handler can save a curve for the plant, other than the file of the curve that's shown, once
-// that has passed the check against every building in the plan.
+// that has passed the check against every building in the plan, with its margin.
 claim before commands.download_curve(text) {
-  any acceptance.export_file(heated, followed) returned some(file) {
-    file == text and heated == state.buildings and followed == state.shown_curve
+  any acceptance.export_file(heated, followed, margin) returned some(file) {
+    file == text
+      and heated == state.buildings
+      and followed == state.shown_curve
+      and margin == state.margin
   }
 }
 

@@ -33,10 +33,10 @@ pub live is_save_unreadable = @saved.is_unreadable
 pub live can_undo = @history.can_undo()
 pub live can_redo = @history.can_redo()
 
-pub live checked = acceptance.check(@buildings, @shown_curve)
+pub live checked = acceptance.check(@buildings, @shown_curve, @margin)
 pub live short_degrees = @checked.short_degrees
 pub live is_accepted = @checked.is_accepted
-pub live limits = lowest.limits(@buildings)
+pub live limits = lowest.limits(@buildings, @margin)
 pub live lowest_curve = lowest.curve_along(@limits)
 pub live degrees = network.run_winter(@buildings, @shown_curve, @margin, @pipes, @winter)
 pub live day = @degrees[@outdoor - coldest]

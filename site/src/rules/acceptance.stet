@@ -4,16 +4,24 @@ import ./curve { Curve, Point }
 import ./heat
 import ./laws
 import ./lemmas
-import ./units { Outdoor, coldest, max_supply, mildest, outdoors }
+import ./units { Margin, Outdoor, arriving, coldest, max_supply, mildest, outdoors }
 
-pub spec fn all_get_enough_heat(buildings: [Building], outdoor: Int, supply: Int) -> Bool {
-  every building in buildings { laws.gets_enough_heat(building, outdoor, supply * 100) }
+// The plant sends `supply`, and what reaches each building is cooler by the margin.
+pub spec fn all_get_enough_heat(
+  buildings: [Building],
+  outdoor: Int,
+  supply: Int,
+  margin: Margin,
+) -> Bool {
+  every building in buildings {
+    laws.gets_enough_heat(building, outdoor, (supply - margin) * 100)
+  }
 }
 
 // Every building gets enough heat from this curve at every checked degree.
-pub spec fn heats_all(buildings: [Building], curve: Curve) -> Bool {
+pub spec fn heats_all(buildings: [Building], curve: Curve, margin: Margin) -> Bool {
   every outdoor: Outdoor {
-    all_get_enough_heat(buildings, outdoor, curve.supply_at(outdoor))
+    all_get_enough_heat(buildings, outdoor, curve.supply_at(outdoor), margin)
   }
 }
 
@@ -22,61 +30,63 @@ pub spec fn heats_all(buildings: [Building], curve: Curve) -> Bool {
 pub data Check { is_accepted: Bool, short_degrees: List<Outdoor>, cold: List<Building> }
 
 // With no buildings there's nothing to check a curve against, so it isn't accepted.
-pub fn check(buildings: [Building], curve: Curve) -> Check {
+pub fn check(buildings: [Building], curve: Curve, margin: Margin) -> Check {
   claim never panics
   claim terminates
-  claim result.is_accepted == (not buildings.is_empty() and heats_all(buildings, curve))
-  claim result.short_degrees == short_degrees(buildings, curve)
+  claim result.is_accepted == (not buildings.is_empty() and heats_all(buildings, curve, margin))
+  claim result.short_degrees == short_degrees(buildings, curve, margin)
   claim every building: Building {
     result.cold.has(building)
       == (buildings.has(building) and any outdoor: Outdoor {
-        not laws.gets_enough_heat(building, outdoor, curve.supply_at(outdoor) * 100)
+        not laws.gets_enough_heat(building, outdoor, (curve.supply_at(outdoor) - margin) * 100)
       })
   }
 
-  short = short_degrees(buildings, curve)
+  short = short_degrees(buildings, curve, margin)
   cold = buildings.filter(building => short.any(outdoor => {
-    not heat.stays_warm(building, outdoor, curve.supply_at(outdoor) * 100)
+    not heat.stays_warm(building, outdoor, arriving(curve.supply_at(outdoor), margin))
   }))
 
   Check { is_accepted: short.is_empty() and not buildings.is_empty(), short_degrees: short, cold }
 }
 
 // The buildings that even the plant's hottest water leaves cold at some degree.
-pub fn out_of_reach(buildings: [Building]) -> List<Building> {
+pub fn out_of_reach(buildings: [Building], margin: Margin) -> List<Building> {
   claim never panics
   claim terminates
   claim every building: Building {
     result.has(building)
-      == (buildings.has(building)
-        and any outdoor: Outdoor { not laws.gets_enough_heat(building, outdoor, 12_000) })
+      == (buildings.has(building) and any outdoor: Outdoor {
+        not laws.gets_enough_heat(building, outdoor, (120 - margin) * 100)
+      })
   } by {
-    lemmas.coldest_is_hardest(building, 12_000)
+    lemmas.coldest_is_hardest(building, (120 - margin) * 100)
   }
 
-  buildings.filter(building => not heat.stays_warm(building, coldest, max_supply * 100))
+  buildings.filter(building => not heat.stays_warm(building, coldest, arriving(max_supply, margin)))
 }
 
 // The outdoor degrees at which some building is short of heat, coldest first.
-pub fn short_degrees(buildings: [Building], curve: Curve) -> List<Outdoor> {
+pub fn short_degrees(buildings: [Building], curve: Curve, margin: Margin) -> List<Outdoor> {
   claim every outdoor: Outdoor {
-    result.has(outdoor) == not all_get_enough_heat(buildings, outdoor, curve.supply_at(outdoor))
+    result.has(outdoor)
+      == not all_get_enough_heat(buildings, outdoor, curve.supply_at(outdoor), margin)
   }
 
   claim every i in 1..result.size { result[i - 1] < result[i] }
 
   var short = List<Outdoor>()
   for outdoor in coldest..=mildest {
-    supply = curve.supply_at(outdoor) * 100
-    if not buildings.all(it => heat.stays_warm(it, outdoor, supply)) { short.push(outdoor) }
+    water = arriving(curve.supply_at(outdoor), margin)
+    if not buildings.all(it => heat.stays_warm(it, outdoor, water)) { short.push(outdoor) }
   }
 
   short
 }
 
 // The curve's point for each outdoor degree, or none if the curve isn't accepted.
-pub fn accepted_points(buildings: [Building], curve: Curve) -> List<Point>? {
-  claim (result is not none) == (not buildings.is_empty() and heats_all(buildings, curve))
+pub fn accepted_points(buildings: [Building], curve: Curve, margin: Margin) -> List<Point>? {
+  claim (result is not none) == (not buildings.is_empty() and heats_all(buildings, curve, margin))
 
   claim if result is some(points) {
     points.size == 36 and every i, point in points {
@@ -86,24 +96,26 @@ pub fn accepted_points(buildings: [Building], curve: Curve) -> List<Point>? {
 
   // Whatever the curve was, nobody who follows these points leaves a building cold.
   claim if result is some(points) {
-    every point in points { all_get_enough_heat(buildings, point.outdoor, point.supply) }
+    every point in points {
+      all_get_enough_heat(buildings, point.outdoor, point.supply, margin)
+    }
   }
 
-  if not check(buildings, curve).is_accepted { return none }
+  if not check(buildings, curve, margin).is_accepted { return none }
   outdoors.map(outdoor => Point { outdoor, supply: curve.supply_at(outdoor) })
 }
 
 // The accepted points as CSV. There's no file for a curve that isn't accepted.
-pub fn export_file(buildings: [Building], curve: Curve) -> Text? {
+pub fn export_file(buildings: [Building], curve: Curve, margin: Margin) -> Text? {
   claim never panics
   claim terminates
-  claim match accepted_points(buildings, curve) {
+  claim match accepted_points(buildings, curve, margin) {
     some(points) =>
       result is some(text) and text.bytes == "outdoor_c,supply_c\n".bytes + rows(points)
     none => result is none
   }
 
-  points = try accepted_points(buildings, curve)
+  points = try accepted_points(buildings, curve, margin)
   var text: Text = "outdoor_c,supply_c\n"
   for at, point in points {
     invariant text.bytes == "outdoor_c,supply_c\n".bytes + rows(points[..at])

@@ -4,11 +4,11 @@ import ./building { Building }
 import ./curve { Curve }
 import ./heat
 import ./laws
-import ./units { Needed, Outdoor, Supply, coldest, min_supply, outdoors }
+import ./units { Margin, Needed, Outdoor, Supply, arriving, coldest, min_supply, outdoors }
 
 pub data Limit {
   key outdoor: Outdoor,
-  // This is none if even the plant's hottest water leaves a building cold.
+  // What the plant has to send. It's none if even its hottest water leaves a building cold.
   supply: Supply?,
   // The building that needs the hottest water, or the first of them if they tie. It's none if the
   // plant's coolest is enough for all.
@@ -16,20 +16,24 @@ pub data Limit {
 }
 
 // A supply works if it's at or above the limit, and not otherwise.
-pub spec fn is_lowest(limit: Limit, buildings: [Building]) -> Bool {
+pub spec fn is_lowest(limit: Limit, buildings: [Building], margin: Margin) -> Bool {
   every supply: Supply {
-    all_get_enough_heat(buildings, limit.outdoor, supply)
+    all_get_enough_heat(buildings, limit.outdoor, supply, margin)
       == (limit.supply is some(lowest) and supply >= lowest)
   }
 }
 
 // The building that's blamed really does go cold just below the limit. It needs the hottest water,
 // so whatever heats it heats them all, even past the plant's range.
-pub spec fn blames_rightly(limit: Limit, buildings: [Building]) -> Bool {
+pub spec fn blames_rightly(limit: Limit, buildings: [Building], margin: Margin) -> Bool {
   blamed = limit.set_by else return limit.supply == min_supply
   limit.supply != min_supply
     and buildings.has(blamed)
-    and not laws.gets_enough_heat(blamed, limit.outdoor, ((limit.supply else 121) - 1) * 100)
+    and not laws.gets_enough_heat(
+      blamed,
+      limit.outdoor,
+      ((limit.supply else 121) - 1 - margin) * 100,
+    )
     and every building in buildings {
       every supply: Needed {
         if laws.gets_enough_heat(blamed, limit.outdoor, supply) {
@@ -40,30 +44,33 @@ pub spec fn blames_rightly(limit: Limit, buildings: [Building]) -> Bool {
 }
 
 // There's a limit for each checked degree, coldest first, and each is the lowest that works.
-pub spec fn are_limits_of(found: [Limit], buildings: [Building]) -> Bool {
-  found.size == 36
-    and every i, limit in found { limit.outdoor == i - 20 and is_lowest(limit, buildings) }
+pub spec fn are_limits_of(found: [Limit], buildings: [Building], margin: Margin) -> Bool {
+  found.size == 36 and every i, limit in found {
+    limit.outdoor == i - 20 and is_lowest(limit, buildings, margin)
+  }
 }
 
-pub fn limits(buildings: [Building]) -> List<Limit> {
+pub fn limits(buildings: [Building], margin: Margin) -> List<Limit> {
   claim never panics
   claim terminates
-  claim are_limits_of(result, buildings)
-  claim every limit in result { blames_rightly(limit, buildings) }
+  claim are_limits_of(result, buildings, margin)
+  claim every limit in result { blames_rightly(limit, buildings, margin) }
 
-  outdoors.map(outdoor => limit_at(buildings, outdoor))
+  outdoors.map(outdoor => limit_at(buildings, outdoor, margin))
 }
 
-pub fn limit_at(buildings: [Building], outdoor: Outdoor) -> Limit {
+pub fn limit_at(buildings: [Building], outdoor: Outdoor, margin: Margin) -> Limit {
   claim never panics
   claim result.outdoor == outdoor
-  claim is_lowest(result, buildings)
-  claim blames_rightly(result, buildings)
+  claim is_lowest(result, buildings, margin)
+  claim blames_rightly(result, buildings, margin)
 
-  var hottest: Needed = min_supply * 100
+  // This is the water that has to reach the buildings.
+  coolest = arriving(min_supply, margin)
+  var hottest: Needed = coolest
   var set_by: Building? = none
   for at, building in buildings {
-    invariant hottest >= min_supply * 100 and (set_by is none) == (hottest == min_supply * 100)
+    invariant hottest >= coolest and (set_by is none) == (hottest == coolest)
     invariant every earlier in buildings[..at] { heat.supply_needed(earlier, outdoor) <= hottest }
     invariant if set_by is some(blamed) {
       buildings.has(blamed) and heat.supply_needed(blamed, outdoor) == hottest
@@ -75,7 +82,7 @@ pub fn limit_at(buildings: [Building], outdoor: Outdoor) -> Limit {
     }
   }
 
-  Limit { outdoor, supply: Supply.of(hottest.ceil_div(100)), set_by }
+  Limit { outdoor, supply: Supply.of(hottest.ceil_div(100) + margin), set_by }
 }
 
 // The curve that follows these limits, or none if there's a degree at which nothing works.
@@ -94,14 +101,14 @@ pub fn curve_along(found: [Limit]) -> Curve? {
 }
 
 // What "Drop to lowest" promises, whatever other curve it's compared with.
-pub proof fn lowest_curve_is_lowest(buildings: [Building], other: Curve) {
-  spec lowest = curve_along(limits(buildings))
+pub proof fn lowest_curve_is_lowest(buildings: [Building], other: Curve, margin: Margin) {
+  spec lowest = curve_along(limits(buildings, margin))
 
   // It leaves nobody cold.
-  claim if lowest is some(curve) { heats_all(buildings, curve) }
+  claim if lowest is some(curve) { heats_all(buildings, curve, margin) }
 
   // If any curve leaves nobody cold, there is a lowest one, and it's nowhere above that curve.
-  claim if heats_all(buildings, other) {
+  claim if heats_all(buildings, other, margin) {
     lowest is some(curve)
       and every outdoor: Outdoor { curve.supply_at(outdoor) <= other.supply_at(outdoor) }
   }

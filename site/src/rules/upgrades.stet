@@ -3,7 +3,7 @@ import ./acceptance { all_get_enough_heat }
 import ./building { Building, Kilowatts, max_rating }
 import ./lemmas
 import ./lowest { Limit, are_limits_of }
-import ./units { Outdoor, Supply, coldest }
+import ./units { Margin, Outdoor, Supply, coldest }
 
 part proofs/upgrades
 
@@ -29,11 +29,16 @@ pub spec fn with_change(buildings: [Building], before: Building, after: Building
 }
 
 // At some degree, the change lets the plant send a supply that left a building cold without it.
-pub spec fn lowers_curve(buildings: [Building], before: Building, after: Building) -> Bool {
+pub spec fn lowers_curve(
+  buildings: [Building],
+  before: Building,
+  after: Building,
+  margin: Margin,
+) -> Bool {
   any outdoor: Outdoor {
     any supply: Supply {
-      all_get_enough_heat(with_change(buildings, before, after), outdoor, supply)
-        and not all_get_enough_heat(buildings, outdoor, supply)
+      all_get_enough_heat(with_change(buildings, before, after), outdoor, supply, margin)
+        and not all_get_enough_heat(buildings, outdoor, supply, margin)
     }
   }
 }
@@ -65,17 +70,18 @@ pub spec fn is_upgrade_of(
   buildings: [Building],
   now: [Limit],
   percent: Percent,
+  margin: Margin,
 ) -> Bool {
   buildings.has(upgrade.before)
     and upgrade.id == upgrade.before.id
     and upgrade.after == enlarged(upgrade.before, percent)
-    and are_limits_of(upgrade.limits, with_change(buildings, upgrade.before, upgrade.after))
+    and are_limits_of(upgrade.limits, with_change(buildings, upgrade.before, upgrade.after), margin)
     and has_right_figures(upgrade, now)
 }
 
 // The upgrades that lower the curve at all, best first. Making a degree workable counts for more
 // than any drop.
-pub fn ranked(buildings: [Building], percent: Percent) -> List<Upgrade> {
+pub fn ranked(buildings: [Building], percent: Percent, margin: Margin) -> List<Upgrade> {
   claim never panics
   claim terminates
   claim every i in 1..result.size {
@@ -85,13 +91,16 @@ pub fn ranked(buildings: [Building], percent: Percent) -> List<Upgrade> {
   }
 
   claim every upgrade in result {
-    is_upgrade_of(upgrade, buildings, lowest.limits(buildings), percent)
+    is_upgrade_of(upgrade, buildings, lowest.limits(buildings, margin), percent, margin)
   }
 
   // Nobody is offered an upgrade that gains nothing, and none that gains something is left out.
-  claim every upgrade in result { lowers_curve(buildings, upgrade.before, upgrade.after) }
+  claim every upgrade in result {
+    lowers_curve(buildings, upgrade.before, upgrade.after, margin)
+  }
+
   claim every building in buildings {
-    if lowers_curve(buildings, building, enlarged(building, percent)) {
+    if lowers_curve(buildings, building, enlarged(building, percent), margin) {
       any upgrade in result { upgrade.before == building }
     }
   }
@@ -100,17 +109,17 @@ pub fn ranked(buildings: [Building], percent: Percent) -> List<Upgrade> {
     result.all_distinct(upgrade => upgrade.id)
   }
 
-  limits = lowest.limits(buildings)
+  limits = lowest.limits(buildings, margin)
   var upgrades = List<Upgrade>()
   for at, building in buildings {
     invariant every upgrade in upgrades {
       buildings[..at].has(upgrade.before)
-        and is_upgrade_of(upgrade, buildings, limits, percent)
-        and lowers_curve(buildings, upgrade.before, upgrade.after)
+        and is_upgrade_of(upgrade, buildings, limits, percent, margin)
+        and lowers_curve(buildings, upgrade.before, upgrade.after, margin)
     }
 
     invariant every tried in buildings[..at] {
-      if lowers_curve(buildings, tried, enlarged(tried, percent)) {
+      if lowers_curve(buildings, tried, enlarged(tried, percent), margin) {
         any upgrade in upgrades { upgrade.before == tried }
       }
     }
@@ -120,10 +129,16 @@ pub fn ranked(buildings: [Building], percent: Percent) -> List<Upgrade> {
     invariant if buildings.all_distinct(it => it.id) { upgrades.all_distinct(it => it.id) }
 
     // A building that sets the limit nowhere can't lower it, which saves trying most of them.
-    proof only_a_limiting_building_lowers(buildings, limits, building, enlarged(building, percent))
+    proof only_a_limiting_building_lowers(
+      buildings,
+      limits,
+      building,
+      enlarged(building, percent),
+      margin,
+    )
     if not limits.any(limit => limit.set_by == building) { continue }
 
-    upgrade = try_upgrade(buildings, limits, building, percent)
+    upgrade = try_upgrade(buildings, limits, building, percent, margin)
     if upgrade.rescued > 0 or upgrade.total_drop > 0 { upgrades.push(upgrade) }
   }
 
@@ -152,18 +167,24 @@ pub fn enlarged(building: Building, percent: Percent) -> Building {
   Building { ..building, radiators: Kilowatts.units(min(tenths, max_rating.units)) }
 }
 
-fn try_upgrade(buildings: [Building], now: [Limit], before: Building, percent: Percent) -> Upgrade {
-  proved require are_limits_of(now, buildings), buildings.has(before)
+fn try_upgrade(
+  buildings: [Building],
+  now: [Limit],
+  before: Building,
+  percent: Percent,
+  margin: Margin,
+) -> Upgrade {
+  proved require are_limits_of(now, buildings, margin), buildings.has(before)
   claim never panics
   claim terminates
   claim result.rescued >= 0 and result.total_drop >= 0
-  claim result.before == before and is_upgrade_of(result, buildings, now, percent)
+  claim result.before == before and is_upgrade_of(result, buildings, now, percent, margin)
   claim (result.rescued > 0 or result.total_drop > 0)
-    == lowers_curve(buildings, before, result.after)
+    == lowers_curve(buildings, before, result.after, margin)
 
   after = enlarged(before, percent)
-  limits = lowest.limits(replacing(buildings, before, after))
-  proof no_limit_rises(buildings, now, limits, before, percent)
+  limits = lowest.limits(replacing(buildings, before, after), margin)
+  proof no_limit_rises(buildings, now, limits, before, percent, margin)
 
   var rescued = 0, total_drop = 0, largest_drop = 0
   for i, limit in limits {
@@ -190,7 +211,7 @@ fn try_upgrade(buildings: [Building], now: [Limit], before: Building, percent: P
     }
   }
 
-  proof a_fall_lowers_the_curve(buildings, now, limits, before, after)
+  proof a_fall_lowers_the_curve(buildings, now, limits, before, after, margin)
   Upgrade { id: before.id, before, after, limits, rescued, total_drop, largest_drop }
 }
 
@@ -207,13 +228,20 @@ pub proof fn upgrade_chills_nobody(
   percent: Percent,
   outdoor: Outdoor,
   supply: Supply,
+  margin: Margin,
 ) {
-  require all_get_enough_heat(buildings, outdoor, supply)
+  require all_get_enough_heat(buildings, outdoor, supply, margin)
   claim all_get_enough_heat(
     with_change(buildings, before, enlarged(before, percent)),
     outdoor,
     supply,
+    margin,
   )
 
-  lemmas.bigger_radiators_are_never_worse(before, enlarged(before, percent), outdoor, supply * 100)
+  lemmas.bigger_radiators_are_never_worse(
+    before,
+    enlarged(before, percent),
+    outdoor,
+    (supply - margin) * 100,
+  )
 }

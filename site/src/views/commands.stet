@@ -37,7 +37,9 @@ fn download_curve(text: Str) { Files.download(File([text], "heating-curve.csv"))
 pub view ExportButton() {
   fn download() {
     if state.was_out_of_date() { return }
-    download_curve(acceptance.export_file(state.buildings, state.shown_curve) else return)
+    download_curve(
+      acceptance.export_file(state.buildings, state.shown_curve, state.margin) else return
+    )
   }
 
   <button

@@ -9,7 +9,7 @@ import ./words
 var percent: Percent = 50
 var pointed_at: Int? = none
 
-live ranked = upgrades.ranked(state.buildings, @percent)
+live ranked = upgrades.ranked(state.buildings, @percent, state.margin)
 pub live previewed = @ranked.first_where(upgrade => upgrade.id == @pointed_at)
 
 pub view Ranking() {

@@ -7,7 +7,9 @@ import ./words
 
 live cold_names = state.checked.cold.map(building => building.name)
 live unworkable = state.limits.filter(limit => limit.supply is none).map(limit => limit.outdoor)
-live out_of_reach_names = acceptance.out_of_reach(state.buildings).map(building => building.name)
+
+live out_of_reach_names =
+  acceptance.out_of_reach(state.buildings, state.margin).map(building => building.name)
 
 pub view Verdict() {
   <div class="verdict" class.accepted={state.is_accepted} role="status">

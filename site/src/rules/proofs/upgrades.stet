@@ -11,12 +11,13 @@ proof fn no_limit_rises(
   lowered: [Limit],
   before: Building,
   percent: Percent,
+  margin: Margin,
 ) {
-  require are_limits_of(now, buildings)
-  require are_limits_of(lowered, with_change(buildings, before, enlarged(before, percent)))
+  require are_limits_of(now, buildings, margin)
+  require are_limits_of(lowered, with_change(buildings, before, enlarged(before, percent)), margin)
   claim every i in 0..36 { drop_at(i, now, lowered) >= 0 } by {
     if now[i].supply is some(supply) {
-      upgrade_chills_nobody(buildings, before, percent, now[i].outdoor, supply)
+      upgrade_chills_nobody(buildings, before, percent, now[i].outdoor, supply, margin)
     }
   }
 }
@@ -27,17 +28,19 @@ proof fn a_fall_lowers_the_curve(
   lowered: [Limit],
   before: Building,
   after: Building,
+  margin: Margin,
 ) {
   spec changed = with_change(buildings, before, after)
 
-  require are_limits_of(now, buildings), are_limits_of(lowered, changed)
+  require are_limits_of(now, buildings, margin), are_limits_of(lowered, changed, margin)
 
-  claim lowers_curve(buildings, before, after) == any i in 0..36 { falls_at(i, now, lowered) }
+  claim lowers_curve(buildings, before, after, margin)
+    == any i in 0..36 { falls_at(i, now, lowered) }
 
   prove every outdoor: Outdoor {
     every supply: Supply {
-      if all_get_enough_heat(changed, outdoor, supply)
-          and not all_get_enough_heat(buildings, outdoor, supply) {
+      if all_get_enough_heat(changed, outdoor, supply, margin)
+          and not all_get_enough_heat(buildings, outdoor, supply, margin) {
         falls_at(outdoor - coldest, now, lowered)
       }
     }
@@ -50,18 +53,19 @@ proof fn only_a_limiting_building_lowers(
   now: [Limit],
   before: Building,
   after: Building,
+  margin: Margin,
 ) {
-  require are_limits_of(now, buildings),
-    every limit in now { lowest.blames_rightly(limit, buildings) }
-  claim if lowers_curve(buildings, before, after) {
+  require are_limits_of(now, buildings, margin),
+    every limit in now { lowest.blames_rightly(limit, buildings, margin) }
+  claim if lowers_curve(buildings, before, after, margin) {
     any limit in now { limit.set_by == before }
   }
 
   changed = with_change(buildings, before, after)
   prove every outdoor: Outdoor {
     every supply: Supply {
-      if all_get_enough_heat(changed, outdoor, supply)
-          and not all_get_enough_heat(buildings, outdoor, supply) {
+      if all_get_enough_heat(changed, outdoor, supply, margin)
+          and not all_get_enough_heat(buildings, outdoor, supply, margin) {
         now[outdoor - coldest].set_by == before
       }
     }
