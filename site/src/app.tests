@@ -8,7 +8,10 @@ with test_tabs
 
 test "the sample district is accepted, and three buildings take turns to set its limit" {
   tab = open_tab("/")
-  expect verdict(tab) == ["Accepted", "Every building stays warm at all 36 outdoor degrees."]
+  expect verdict(tab) == [
+    "Accepted",
+    "With no margin for cooling, every building stays warm at all 36 outdoor degrees.",
+  ]
   expect tab.texts(css(".limit-strip li")) == ["Old School", "Mill Flats", "Care Home"]
 }
 
@@ -79,6 +82,7 @@ test "every field outside the form takes just the range that it gives for whatev
     ("Supply to send", "30", "120", ["29", "121", "70.5"]),
     ("Route length, m", "1", "500000", ["0", "500001", "2.5"]),
     ("Loss from each pipe, W/m·K", "0.01", "5", ["0", "5.01", "0.285"]),
+    ("Cooling on the way", "0", "10", ["−1", "11", "2.5"]),
   ]
   tab = open_network()
   expect tab.count(css("input[inputmode]")) == fields.size

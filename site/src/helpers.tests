@@ -26,6 +26,11 @@ pub fn open_network(
 
 pub fn verdict(tab: BrowserTab) -> List<Text> { tab.texts(css(".verdict p > *")) }
 
+// One column of the table of buildings, counting from 1.
+pub fn cells(tab: BrowserTab, column: Int) -> List<Text> {
+  tab.texts(css(".buildings tbody tr > :nth-child({column})"))
+}
+
 // The page's own notices, and any that Stet shows for it.
 pub fn messages(tab: BrowserTab) -> List<Text> { tab.texts(css(".toast, #notices > *")) }
 

@@ -1,13 +1,9 @@
-import test_tabs { BrowserTab, css, open_tab }
-import ../helpers { fill_in, open_network, verdict }
+import test_tabs { css, open_tab }
+import ../helpers { cells, fill_in, open_network, verdict }
 import ../rules/building { Building }
 import ../rules/examples { narrow_pipe }
 
 with test_tabs
-
-fn cells(tab: BrowserTab, column: Int) -> List<Text> {
-  tab.texts(css(".buildings tbody tr > :nth-child({column})"))
-}
 
 test "the table has what was entered, and what was solved at the chosen degree" {
   tab = open_network()

@@ -1,6 +1,7 @@
 // The pipes' settings, and an account of how the figures are worked out.
 import ../rules/network { Leakage, Meters, ground_temperature }
 import ../rules/sample
+import ../rules/units { Margin }
 import ../state
 import ./entry { Entry }
 
@@ -22,7 +23,10 @@ pub view Method() {
         "A building’s demand falls in a straight line as it gets milder. Radiators give heat by the 4/3 power of how much warmer they are than the room, and each valve opens just as far as it has to."
       </p>
       <p>
-        "Every building gets water as hot as it left the plant. Hot tap water, heat exchangers, wind and pumping aren’t counted, so leave a margin for them."
+        "The margin covers the water’s cooling on the way: every building gets water that many degrees cooler than the plant sends. The curve and the supplies that are needed are what the plant sends, and the supply pipe’s loss is counted at that."
+      </p>
+      <p>
+        "The margin doesn’t cover hot tap water, heat exchangers, wind or pumping, so leave room for them."
       </p>
     </div>
   </section>
@@ -31,6 +35,7 @@ pub view Method() {
 view PipeSettings() {
   var route: Meters? = none
   var leakage: Leakage? = none
+  var margin: Margin? = none
 
   <div class="pipes">
     <h2>"Pipes"</h2>
@@ -56,8 +61,19 @@ view PipeSettings() {
         <input inputmode="decimal" value={edit @leakage}/>
       </Entry>
     </label>
+    <label>
+      "Cooling on the way"
+      <Entry
+        current={state.margin}
+        typed={edit @margin}
+        refusal="Give the cooling on the way in whole degrees from 0 to 10."
+        on.enter={state.change(it => it.margin = value)}
+      >
+        <input inputmode="numeric" value={edit @margin}/>
+      </Entry>
+    </label>
     <small class="muted">
-      "A supply pipe and a return pipe, in ground at {ground_temperature} °C."
+      "A supply pipe and a return pipe, in ground at {ground_temperature} °C. Cooling on the way is a margin of 0 to 10 degrees."
     </small>
     <div class="row">
       <button class="small" on.click={remove_all()}>"Remove all buildings"</button>

@@ -1,5 +1,5 @@
-import test_tabs { css }
-import ../helpers { open_network }
+import test_tabs { BrowserTab, css, open_blank_tab, open_tab }
+import ../helpers { cells, drawn_curve, open_file, open_lines, open_network, verdict }
 
 with test_tabs
 
@@ -59,4 +59,104 @@ test "a setting is read as the operator's language writes it, and its field foll
   expect tab.texts(css(".total strong")) == ["232.7 MWh"]
   tab.click("Undo")
   expect tab.value("Loss from each pipe, W/m·K") == "0.25"
+}
+
+const margin_field = "Cooling on the way"
+
+fn set_margin(tab: BrowserTab, degrees: Int) {
+  tab.type(margin_field, "{degrees}")
+  tab.press("enter")
+}
+
+fn readings_at(tab: BrowserTab, outdoor: Int) -> List<Text> {
+  tab.type("Outdoor temperature", "{outdoor}")
+  tab.texts(css(".readings dd"))
+}
+
+test "a margin raises what the plant has to send, moves no curve, and is saved" {
+  tab = open_tab("/")
+  as_run = drawn_curve(tab)
+  set_margin(tab, 4)
+  expect verdict(tab) == [
+    "Accepted",
+    "With a margin of 4 degrees, every building stays warm at all 36 outdoor degrees.",
+  ]
+  expect [-20, 15].map(outdoor => readings_at(tab, outdoor)[0]) == ["110 °C", "44 °C"]
+  expect readings_at(tab, -6)[..3] == ["80 °C", "37.1 °C", "31.84 m³/h"]
+  expect cells(tab, 6)[1] == "79.9 °C"
+  expect tab.texts(css(".losses dd")) == ["978.6 MWh", "978.6 MWh", "889.1 MWh"]
+  expect drawn_curve(tab) == as_run and tab.attribute(css("polyline.today"), "points") == as_run
+  tab.reload()
+  expect tab.value(margin_field) == "4"
+}
+
+test "a curve that was lowest with no margin can't be exported with one, until it's dropped again" {
+  tab = open_tab("/")
+  tab.click("Drop to lowest")
+  set_margin(tab, 4)
+  expect verdict(tab)[0] == "Not accepted" and tab.is_disabled("Export curve")
+  _ = readings_at(tab, -20)
+  expect tab.value("Supply to send") == "106" and cells(tab, 7)[1] == "5.20 m³/h"
+
+  // It's at 16.8 °C to the nearest tenth, but a room is shown rounded down.
+  expect tab.texts(css(".street .indoor"))[1] == "16.7 °C, cold"
+
+  tab.click("Undo")
+  expect verdict(tab)[1].starts_with("With no margin") and tab.value(margin_field) == "0"
+  for control in ["Redo", "Drop to lowest", "Export curve"] { tab.click(control) }
+  lines = (tab.downloads()[0].body.utf8() else "").lines()
+  expect (lines[1], lines[36]) == ("-20,110", "15,44")
+}
+
+test "the largest margin leaves every building cold on the plant's coolest water" {
+  tab = open_tab("/")
+  set_margin(tab, 10)
+  expect verdict(tab) == ["Not accepted", "Too cool for Old School at −20 to −19 °C."]
+
+  _ = readings_at(tab, 15)
+  tab.type("Supply to send", "30")
+  tab.press("enter")
+  expect tab.count(css(".street .cold")) == 7
+  expect tab.texts(css(".street .indoor"))[5] == "16.1 °C, cold" and cells(tab, 8)[5] == "19.5 °C"
+  expect cells(tab, 8).all(it => (it.cut(' ').0.to_float() else 99.0) <= 20.0)
+}
+
+test "a margin can put a building out of reach, but the plant still sends 30 to 120 °C" {
+  tab = open_tab("/")
+  open_lines(tab, ["Mill,100,100,1.2"])
+  expect readings_at(tab, -20)[0] == "118 °C"
+  set_margin(tab, 4)
+  expect verdict(tab) == ["No curve can work", "Even 120 °C is too cool for Mill at −20 °C."]
+  expect cells(tab, 6) == ["over 120 °C"] and readings_at(tab, -19)[0] == "119 °C"
+  expect tab.texts(css(".drop")) == ["Makes 1 more degree workable"]
+
+  set_margin(tab, 10)
+  open_file(tab, "name,demand_kw,radiators_kw,max_flow_m3h,room_c\nHall,100,400,10,16\n")
+  expect readings_at(tab, -20)[0] == "49 °C"
+  mildest = readings_at(tab, 15)
+  expect (mildest[0], mildest[4]) == ("30 °C", "the plant")
+}
+
+test "removing the buildings keeps the margin, and the sample has none" {
+  tab = open_network()
+  set_margin(tab, 3)
+  for control in ["Remove Narrow", "Remove all buildings"] { tab.click(control) }
+  expect tab.value(margin_field) == "3"
+  tab.click("Load the sample")
+  expect tab.value(margin_field) == "0"
+}
+
+test "a plan that was saved before there was a margin opens whole, with none" {
+  tab = open_blank_tab()
+  saved = """
+    \{"buildings":[\{"id":1,"name":"Mill","demand":100.0,"radiators":100.0,"max_flow":8.60,"room":20}],
+    "pipes":\{"route":1000,"leakage":0.25},"winter":"harsh",
+    "curve":\{"points":[\{"outdoor":-20,"supply":95},\{"outdoor":15,"supply":45}]},
+    "today":\{"points":[\{"outdoor":-20,"supply":100},\{"outdoor":15,"supply":50}]}}
+    """
+  tab.store(:local, "heating-plan", saved)
+  tab.visit("/")
+  expect cells(tab, 1) == ["Mill"] and tab.value(margin_field) == "0"
+  expect drawn_curve(tab) == "-20,-95 15,-45"
+  expect tab.attribute(css("polyline.today"), "points") == "-20,-100 15,-50"
 }

@@ -1,7 +1,7 @@
 // Says whether the curve is accepted, and if not, who goes cold and when.
 import icons { Icon }
 import ../rules/acceptance
-import ../rules/units { max_supply }
+import ../rules/units { Margin, max_supply }
 import ../state
 import ./words
 
@@ -19,7 +19,9 @@ pub view Verdict() {
     } else if state.is_accepted {
       <p>
         <strong>"Accepted"</strong>
-        <span>"Every building stays warm at all 36 outdoor degrees."</span>
+        <span>
+          "With {allowance(state.margin)}, every building stays warm at all 36 outdoor degrees."
+        </span>
       </p>
     } else if not @unworkable.is_empty() {
       <p>
@@ -37,4 +39,13 @@ pub view Verdict() {
       </p>
     }
   </div>
+}
+
+// This leads its sentence, since a narrow screen cuts off the end.
+fn allowance(margin: Margin) -> Text {
+  if margin == 0 {
+    "no margin for cooling"
+  } else {
+    "a margin of {margin.with_noun("degree", "degrees")}"
+  }
 }
