@@ -33,7 +33,7 @@ It's written in Stet, whose pages are experimental. It has only been tried in Ch
 3. **Drag the curve.** Drag a point, or drag the line to add one. The arrow keys move a point,
    Delete removes it, and Escape abandons a drag. The columns are the lowest workable curve, colored
    by the building that sets it, and they turn red where your curve is too cool. Labels never overlap:
-   a point that's close to a labeled one goes without, and the selected point always has its own.
+   a point within two degrees of a labeled one goes without, and the selected point always has its own.
 4. **Watch the street** for each building's room temperature and valve on the day that you pick, and
    for who sets that day's limit.
 5. **Point at an upgrade** to see the curve that it would allow, or press Upgrade to make it.
@@ -42,7 +42,8 @@ It's written in Stet, whose pages are experimental. It has only been tried in Ch
 Savings are measured from **today's curve**. Opening a CSV file or removing the last building drops it
 if it still has the sample's points, and any other stays. With none, nothing is drawn for today or
 compared with it, until you draw the curve that the plant runs now and press "Make yours today's
-curve". Undo and Load the sample bring it back.
+curve". Undo and Load the sample bring it back. Nothing else drops it, so the sample's stays in a
+district that was made by changing the sample a building at a time, or that was saved with it.
 
 The last 200 changes can be undone, until the page is reloaded or another tab changes the plan. A tab
 that has missed another's change catches up at the next change or export, and asks you to try again.
@@ -86,9 +87,9 @@ Hot tap water, heat exchangers, wind and pumping are left out, so a real network
 
 ## The rules, and how they're kept
 
-These are **proved** for every building and curve that can be entered. They're about the model
+These are **proved** for every building, curve and margin that can be entered. They're about the model
 above, with heat in whole watts, flow in whole liters an hour, and temperatures in hundredths of a
-degree.
+degree. A supply is what the plant sends, and each building is judged by the water that reaches it.
 
 - **The check** accepts a curve exactly when there's a building, and every building gets enough heat
   at every checked degree. It lists just the degrees that are too cool, the buildings that go cold,
@@ -99,9 +100,9 @@ degree.
 - **The export.** There's a file exactly when the check accepts the curve. It has that curve's whole
   degree for each checked degree, and every building gets enough heat at each. The page downloads
   in just two places, Save CSV and Export curve. Export curve is only ever given that file, for the
-  operator's curve and all of the plan's buildings.
-- **Return water** is never warmer than supply water, for each building, warm or cold, and for the
-  mix that reaches the plant.
+  operator's curve, the plan's margin and all of its buildings.
+- **Return water** is never warmer than the water that reaches the buildings, for each of them, warm
+  or cold, and for the mix that gets back to the plant.
 - **A warm building** gets its demand from the least flow that will do, which is within its maximum.
   **A cold one** draws its maximum, and its rooms are at the warmest that this can keep them.
 - **The mains** carry the sum of every building's flow, warm or cold. Their return is the mean by
@@ -117,6 +118,9 @@ degree.
   total drop and largest drop are right, and the list is in their order. Making one changes only
   that building's radiators, and never leaves anyone cold at a supply that worked.
 - **Saving or removing a building** loses no other, and a new one gets an id that's unused.
+- **Replacing the list, or removing its last building,** drops today's curve exactly when it has the
+  sample's points. Neither changes the margin, your curve or the other settings.
+- **The points that are labeled** are at least three degrees apart, and include the selected one.
 
 Solving a building, moving the curve's points, the check, the export, the lowest curve and the
 ranking are also proved to end without a panic. The other proofs are about calls that return. The
@@ -134,11 +138,12 @@ These are **only tested:**
 - That the laws are the physics described above, against a model in floats and in closed form.
 - The winter's hours, the total of its losses, the heat that an upgrade saves, and a valve's percent.
 - That the first in the list is named when two buildings need the same supply.
-- Reading and writing the buildings' CSV.
+- Reading and writing the buildings' CSV, and the words of each refusal.
+- That three degrees of the chart are room enough for a label.
 - All that the page draws and does, including undo, and how figures are rounded for show. The proofs
   stop at the rules and the export, so it's tests that show that the page gives the other rules the
-  buildings, curve and degree that are on screen, turns a drag into the right point, and puts the
-  right text in each file that it downloads.
+  buildings, curve, margin and degree that are on screen, turns a drag into the right point, drops
+  today's curve when a file is opened, and puts the right text in each file that it downloads.
 
 ## The code
 
