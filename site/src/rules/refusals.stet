@@ -14,6 +14,9 @@ table Column   | allowed: Str {
 
 const all_headings = "The headings are name, demand_kw, radiators_kw, max_flow_m3h and room_c."
 
+// All that the csv library trims from a cell.
+const padding = ascii_set(" \t")
+
 data Row { line: Int, cells: List<Text> }
 
 // A file as far as it can be split into cells. `last_line` is where the last row that was tried
@@ -147,7 +150,7 @@ fn Grid.of(text: Str) -> Grid {
   separator = csv.guess_separator(text)
   var reader = csv.reader(text, separator), rows = List<Row>()
   while reader.next() catch _ { false } {
-    rows.push(Row { line: reader.line, cells: reader.row.map(cell => cell.trim()) })
+    rows.push(Row { line: reader.line, cells: reader.row.map(cell => cell.trim_chars(padding)) })
   }
 
   Grid { separator, headings: rows.first()?.cells else [], rows, last_line: reader.line }
@@ -167,10 +170,11 @@ fn Grid.allowed_in(self, at: Int) -> Text {
   @known_column(at).map(it => "That column takes {it.allowed}.") else ""
 }
 
-// A long cell is cut short, so that the notice fits on the screen.
+// A long cell is cut short, so that the notice fits on the screen. A line break is made visible.
 fn quoted(cell: Str) -> Text {
   if cell.is_empty() { return "nothing" }
-  if cell.size > 40 { "“{cell.first_bytes(40)}…”" } else { "“{cell}”" }
+  shown = cell.first_bytes(40).replace("\n", "↵")
+  if cell.size > 40 { "“{shown}…”" } else { "“{shown}”" }
 }
 
 fn sentences(parts: [Text]) -> Text { parts.filter(it => not it.is_empty()).join(" ") }

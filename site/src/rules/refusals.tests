@@ -18,6 +18,10 @@ test "each kind of fault is placed, with what to do about it" {
       "{header}\nA,1,1,1\nMill Lane, 4,1,1,9\n",
       "Line 1 has no heading room_c, and column 5 has none, though line 3 has “9” there.",
     ),
+    (
+      "name,\"demand_kw\n\",radiators_kw,max_flow_m3h\n",
+      "Line 1 has no heading demand_kw, and column 2 is headed “demand_kw↵”.",
+    ),
     ("{header}, name\n", "Line 1 has the heading name in both column 1 and column 5."),
     (
       "{header}\nA,1,1\n",
