@@ -32,8 +32,9 @@ It's written in Stet, whose pages are experimental. It has only been tried in Ch
    accepted verdict says which margin it allows for.
 3. **Drag the curve.** Drag a point, or drag the line to add one. The arrow keys move a point,
    Delete removes it, and Escape abandons a drag. The columns are the lowest workable curve, colored
-   by the building that sets it, and they turn red where your curve is too cool. Labels never overlap:
-   a point within two degrees of a labeled one goes without, and the selected point always has its own.
+   by the building that sets it, and they turn red where your curve is too cool. The points' labels never
+   overlap each other. A point within two degrees of a labeled one goes without, and the selected
+   point always has its own.
 4. **Watch the street** for each building's room temperature and valve on the day that you pick, and
    for who sets that day's limit.
 5. **Point at an upgrade** to see the curve that it would allow, or press Upgrade to make it.
