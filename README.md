@@ -36,9 +36,12 @@ It's written in Stet, whose pages are experimental. It has only been tried in Ch
    overlap each other. A point within two degrees of a labeled one goes without, and the selected
    point always has its own.
 4. **Watch the street** for each building's room temperature and valve on the day that you pick, and
-   for who sets that day's limit.
+   for who sets that day's limit. With more than seven buildings, the one that needs the hottest water
+   that day comes first, and so on down. Ties keep the list's order.
 5. **Point at an upgrade** to see the curve that it would allow, or press Upgrade to make it.
-6. **Export** an accepted curve, as a CSV file with a whole degree for each outdoor degree.
+6. **Draw the curve that you're aiming for.** While it leaves anyone cold, "Work for this curve" lists
+   what it would take (below).
+7. **Export** an accepted curve, as a CSV file with a whole degree for each outdoor degree.
 
 Savings are measured from **today's curve**. Opening a CSV file or removing the last building drops it
 if it still has the sample's points, and any other stays. With none, nothing is drawn for today or
@@ -56,6 +59,32 @@ be two numbers.
 
 A supply or a setting that's refused gives its range, and changes nothing. A CSV file that's refused
 says which line and column is wrong, and what's allowed there.
+
+## Work for this curve
+
+The list has a row for each building that's cold at any checked degree, with the margin. It follows a
+drag once that's let go. A building is as many **degrees short** as the curve would have to rise for
+it at its worst outdoor degree, even past 120 °C. It's offered three ways to stay warm at all 36:
+
+- **Radiators:** the smallest size that does it, to 0.1 kW, with its flow as it is.
+- **Flow:** the smallest maximum flow that does it, to 0.01 m³/h, with its radiators as they are.
+- **Both:** the least whole percent that does it. Each is rounded up to its step, and stops at its limit.
+
+A way that can't do it within 20000 kW and 500 m³/h can't be picked. If none can, the building is
+**beyond help**, and its row gives every outdoor degree at which both limits leave it cold. Those come
+first. Within each group the most degrees short comes first, and ties keep the list's order.
+
+A row starts on the way that grows least, adding the exact shares by which its radiators and its flow
+grow, and ties go in the order above. A **pick** stays while the curve or the settings change, even
+while its building is warm, and gives way to the suggestion only while it can't do it. Pressing the
+way that a row is already on picks it too. Any change to the buildings clears all picks, even by Undo
+or in another tab, and so does a reload. Picking isn't a step to undo.
+
+The summary counts every row, and adds up the picked work. It gives what your curve would lose after
+that, and compares it with what today's curve loses on the buildings as they are now. **Do the work**
+makes every picked change, as one step to undo. While a building is beyond help, that's disabled and
+no loss is given. **Save work list** downloads every row in order, with the picks, written as Save CSV
+writes. Work that's only listed counts for nothing in the check or the export.
 
 ## The model
 
