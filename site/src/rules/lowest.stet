@@ -85,6 +85,16 @@ pub fn limit_at(buildings: [Building], outdoor: Outdoor, margin: Margin) -> Limi
   Limit { outdoor, supply: Supply.of(hottest.ceil_div(100) + margin), set_by }
 }
 
+// The building that needs the hottest water comes first, and ties keep their order.
+pub fn neediest_first(buildings: [Building], outdoor: Outdoor) -> List<Building> {
+  claim is_permutation(result, buildings)
+  claim every i in 1..result.size {
+    heat.supply_needed(result[i - 1], outdoor) >= heat.supply_needed(result[i], outdoor)
+  }
+
+  buildings.sorted_by(building => -heat.supply_needed(building, outdoor))
+}
+
 // The curve that follows these limits, or none if there's a degree at which nothing works.
 pub fn curve_along(found: [Limit]) -> Curve? {
   require found.size == outdoors.size

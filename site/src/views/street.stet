@@ -1,20 +1,30 @@
 // The buildings as they'd be at the outdoor degree that's being looked at.
 import browser
 import ../rules/heat { Running }
+import ../rules/lowest
 import ../rules/units { Outdoor, Supply, coldest, mildest }
 import ../state
 import ./entry { Entry }
 import ./house { House }
 import ./words
 
+// A street that's any longer may run out of sight, so it begins with whoever goes cold first.
+const short_street = 7
+
 pub view Street() {
+  live houses = if state.buildings.size > short_street {
+    lowest.neediest_first(state.buildings, state.outdoor)
+  } else {
+    state.buildings
+  }
+
   live largest = state.buildings.map(building => building.demand.units).max() else 1
 
   <section class="street" aria-label="The street" style.--frost={frost(state.outdoor)}>
     <div class="snow"></div>
     <Controls/>
     <ul>
-      for building in state.buildings {
+      for building in @houses {
         <House
           building={building}
           running={heat.solve(building, state.outdoor, state.day.supply, state.margin)}
@@ -87,10 +97,11 @@ view SupplyField(outdoor: Outdoor) {
 
 view Readings() {
   live limit = state.limits[state.outdoor - coldest]
-  live lowest = @limit.supply
 
   <dl class="readings">
-    <div><dt>"Lowest workable"</dt><dd>{@lowest.map(it => words.celsius(it)) else "none"}</dd></div>
+    <div>
+      <dt>"Lowest workable"</dt><dd>{@limit.supply.map(it => words.celsius(it)) else "none"}</dd>
+    </div>
     <div><dt>"Return"</dt><dd>{words.to_a_tenth(state.day.mixed.returning)}</dd></div>
     <div><dt>"Flow"</dt><dd>"{words.cubic_meters(state.day.mixed.flow)} m³/h"</dd></div>
     <div><dt>"Pipes lose"</dt><dd>"{state.day.lost_kw.to_fixed(1)} kW"</dd></div>

@@ -1,8 +1,8 @@
-import test_tabs { css }
-import ../helpers { drawn_curve, open_network }
+import test_tabs { css, open_tab }
+import ../helpers { cells, drawn_curve, fill_in, open_network }
 import ../rules/building { Building }
 import ../rules/curve { Curve }
-import ../rules/examples { textbook }
+import ../rules/examples { narrow_pipe, textbook }
 import ../rules/units { outdoors }
 
 with test_tabs
@@ -126,4 +126,26 @@ test "the longest name fits among the readings on a phone" {
   tab = open_network(buildings: [Building { ..textbook, name: "W".repeat(80) }])
   tab.resize(360, 740)
   expect not tab.overflows_horizontally(css(".readings"))
+}
+
+test "a street of more than seven begins with whoever needs the hottest water that day" {
+  listed: List<Text> = [
+    "Library", "Old School", "Birch Tower", "Mill Flats", "Town Hall", "Care Home", "Sports Hall",
+  ]
+  tab = open_tab("/")
+  expect tab.texts(css(".street strong")) == listed
+
+  tab.click("Add a building")
+  fill_in(tab, ["Shed", "20", "15", "1"])
+  tab.click("Save")
+  expect tab.texts(css(".street strong"))[..4] == ["Old School", "Mill Flats", "Shed", "Care Home"]
+  tab.type("Outdoor temperature", "15")
+  expect tab.texts(css(".street strong"))[..4] == ["Care Home", "Mill Flats", "Shed", "Birch Tower"]
+  expect cells(tab, 1) == listed + ["Shed"]
+}
+
+test "buildings that need the same water keep the list's order in the street" {
+  twins = List.filled_by(7, i => Building { ..textbook, id: 20 - i, name: "Twin {9 - i}" })
+  tab = open_network(buildings: twins + [narrow_pipe])
+  expect tab.texts(css(".street strong")) == ["Narrow"] + twins.map(it => "{it.name}")
 }
