@@ -1,5 +1,8 @@
 // Buildings whose answers can be worked out by hand.
 import ./building { Building }
+import ./curve { Curve }
+import ./lowest
+import ./sample
 
 // Its radiators are just big enough at their own rating, and 8.6 m³/h carries 100 kW over 10
 // degrees. So it needs 75 °C at -20 °C.
@@ -19,4 +22,10 @@ pub const narrow_pipe = Building {
   demand: 100,
   radiators: 200,
   max_flow: 1.5,
+}
+
+// The sample's lowest curve, five degrees lower.
+pub fn five_lower() -> Curve {
+  found = lowest.curve_along(lowest.limits(sample.district.buildings, 0))
+  (found else panic("the sample can be heated")).shifted(-5)
 }

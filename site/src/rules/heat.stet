@@ -1,6 +1,7 @@
 // Solves one building: whether it stays warm, the flow that it draws and how warm the water
 // returns.
 import ./building { Building }
+import ./halving { threshold }
 import ./laws
 import ./lemmas
 import ./units {
@@ -189,23 +190,4 @@ fn radiators_give(
   // Only water far hotter than the plant's can overflow this, and that gives more than any demand.
   given = (rating * rating * rating).checked_mul(warmth * warmth) else return true
   given >= asked
-}
-
-// Halves its way to the temperature at which `holds` turns true, given that it's false at `below`
-// and true at `top`.
-fn threshold(below: Needed, top: Needed, holds: fn(Needed) -> Bool) -> Needed {
-  require below < top
-  claim below < result <= top
-  claim result == top or holds(result)
-  claim result == below + 1 or not holds(result - 1)
-
-  var low = below, high = top
-  while high - low > 1 {
-    invariant below <= low < high <= top
-
-    middle = low + (high - low) / 2
-    if holds(middle) { high = middle } else { low = middle }
-  }
-
-  high
 }
