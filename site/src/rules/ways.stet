@@ -101,7 +101,7 @@ pub spec fn is_rounded_up(size: Int, hundredfold: Int, limit: Int) -> Bool {
   (size - 1) * 100 < hundredfold and (hundredfold <= size * 100 or size == limit)
 }
 
-fn is_warm(building: Building, curve: Curve, margin: Margin) -> Bool {
+pub fn is_warm(building: Building, curve: Curve, margin: Margin) -> Bool {
   claim never panics
   claim result == is_kept_warm(building, curve, margin)
 
