@@ -12,6 +12,7 @@ import ./views/ranking { Ranking }
 import ./views/sheet_buttons
 import ./views/street { Street }
 import ./views/verdict { Verdict }
+import ./views/work_list { WorkList }
 
 // No handler can save a curve for the plant, other than the file of the curve that's shown, once
 // that has passed the check against every building in the plan, with its margin.
@@ -49,6 +50,7 @@ view Page() {
           <Chart/>
         </section>
         <Street/>
+        <WorkList/>
       </div>
       <div class="side"><Losses/><Ranking/></div>
       <Buildings/>

@@ -13,9 +13,9 @@ pub fn open_network(
   buildings: List<Building> = [textbook, narrow_pipe],
   curve: Curve = Curve.straight(100, 50),
   today: Curve = Curve.straight(100, 50),
+  pipes: Pipes = Pipes { route: 1000, leakage: 0.25 },
   language: Str = "en-US",
 ) -> BrowserTab {
-  pipes = Pipes { route: 1000, leakage: 0.25 }
   plan = Plan { buildings, pipes, winter: :typical, curve, today }
   tab = open_blank_tab()
   tab.set_language(language)

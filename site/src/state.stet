@@ -7,9 +7,11 @@ import ./rules/building { Building }
 import ./rules/curve { Curve, Point }
 import ./rules/lowest
 import ./rules/network
+import ./rules/picking { Picks }
 import ./rules/plan { Plan }
 import ./rules/sample
 import ./rules/units { Outdoor, Supply, coldest, nearest_supply }
+import ./rules/ways { Way }
 
 // A drag only shows on top of the saved curve until it's let go, so it can be dropped at any time.
 data Drag { outdoor: Outdoor, from: Supply, to: Supply }
@@ -20,7 +22,11 @@ var drag: Drag? = none
 // The outdoor degree that's being looked at.
 pub var outdoor: Outdoor = -6
 
-live saved = storage.slot("heating-plan", sample.district, on.outside_change: forget_history())
+// Picks aren't part of the plan, and last only as long as the buildings that they were made for.
+pub var picks: Picks = Map()
+var picked_for: List<Building> = []
+
+live saved = storage.slot("heating-plan", sample.district, on.outside_change: catch_up())
 
 pub live buildings = @saved.value.buildings
 pub live pipes = @saved.value.pipes
@@ -28,7 +34,8 @@ pub live margin = @saved.value.margin
 pub live winter = @saved.value.winter
 pub live today = @saved.value.today
 pub live next_id = @saved.value.next_id()
-pub live shown_curve = dragged(@saved.value.curve, @drag)
+pub live settled_curve = @saved.value.curve
+pub live shown_curve = dragged(@settled_curve, @drag)
 pub live is_save_unreadable = @saved.is_unreadable
 pub live can_undo = @history.can_undo()
 pub live can_redo = @history.can_redo()
@@ -48,6 +55,11 @@ pub fn losses(heated: [Building], followed: Curve) -> F64 {
 }
 
 pub fn look_at(chosen: Outdoor) { @outdoor = chosen }
+
+pub fn pick(id: Int, way: Way) {
+  @picks[id] = way
+  @picked_for = @buildings
+}
 
 // A tab that's frozen doesn't hear of another's saves. So before it acts on what it shows, it asks
 // whether that's still the saved plan. If not, it shows that one instead, and says so.
@@ -139,10 +151,16 @@ fn dragged(start: Curve, held: Drag?) -> Curve {
 fn save(next: Plan) {
   @drag = none
   @saved.set(next)
+  drop_outdated_picks()
 }
 
 // Another tab has changed the plan, and an Undo here would erase its work.
-fn forget_history() {
+fn catch_up() {
   @drag = none
   @history.clear()
+  drop_outdated_picks()
+}
+
+fn drop_outdated_picks() {
+  if not @picks.is_empty() and @buildings != @picked_for { @picks.clear() }
 }

@@ -28,16 +28,24 @@ pub fn span(from: Outdoor, to: Outdoor) -> Text {
   if from == to { celsius(from) } else { "{signed(from)} to {celsius(to)}" }
 }
 
-// Ascending degrees, with each unbroken run as a span.
-pub fn spans(degrees: [Outdoor]) -> Text {
+// Ascending degrees, with each unbroken run as a span. A long list is cut short.
+pub fn spans(degrees: [Outdoor]) -> Text { listed(runs(degrees)) }
+
+pub fn all_spans(degrees: [Outdoor]) -> Text { joined(runs(degrees)) }
+
+fn runs(degrees: [Outdoor]) -> List<Text> {
   starts = degrees.filter(it => not degrees.any(other => other == it - 1))
   ends = degrees.filter(it => not degrees.any(other => other == it + 1))
-  listed(List.filled_by(starts.size, i => span(starts[i], ends[i])))
+  List.filled_by(starts.size, i => span(starts[i], ends[i]))
 }
 
 // "A, B and C". A long list is cut short.
 pub fn listed(items: [Text]) -> Text {
   if items.size > 4 { return "{items[..3].join(", ")} and {items.size - 3} more" }
+  joined(items)
+}
+
+fn joined(items: [Text]) -> Text {
   if items.size < 2 { return items.join("") }
   "{items[..items.size - 1].join(", ")} and {items[items.size - 1]}"
 }
@@ -45,5 +53,6 @@ pub fn listed(items: [Text]) -> Text {
 expect to_a_tenth(1999) == "19.9 °C"
 expect to_a_tenth(-41) == "−0.5 °C"
 expect spans([-20, -19, -18, 0, 4, 5]) == "−20 to −18 °C, 0 °C and 4 to 5 °C"
+expect all_spans([1, 3, 5, 7, 9, 10]) == "1 °C, 3 °C, 5 °C, 7 °C and 9 to 10 °C"
 expect listed(["A", "B", "C", "D", "E"]) == "A, B, C and 2 more"
 expect cubic_meters(12_045) == "12.05"

@@ -1,0 +1,94 @@
+// What it would take to keep every building warm under the operator's curve.
+import fields
+import extra/data_table { column }
+import ../rules/picking
+import ../rules/ways { Offer, Way }
+import ../rules/work { Job }
+import ../state
+import ./colors { tint }
+import ./words
+
+// The table only pages through these, and each cell is drawn from the job that its row names.
+data Row { id: Int, name: Text }
+
+Row is fields.Fields
+
+// A list that's no longer than this fits on any size of page, so it needs no footer.
+const short_list = 10
+
+const columns: List<data_table.Column> = [
+  column("name", "Building", sortable: false, cell_class: "wrap"),
+  column("short", "Short by", numeric: true, has_data: false),
+] + Way.all.map(way => column(way.name, way.label, has_data: false))
+
+// This waits for a drag to be let go, which keeps the drag smooth.
+live jobs = work.jobs(state.buildings, state.settled_curve, state.margin)
+
+pub view WorkList() {
+  if not @jobs.is_empty() {
+    <section id="work" class="panel work" aria-labelledby="work-title">
+      <header><h2 id="work-title">"Work for this curve"</h2></header>
+      <Jobs/>
+    </section>
+  }
+}
+
+view Jobs() {
+  live rows = @jobs.map(job => Row { id: job.id, name: job.building.name })
+  live table = data_table.table(@rows, row => "{row.id}", columns)
+
+  <data_table.Table table={@table} label="Work for this curve">
+    view cell(row, field) {
+      if @jobs.first_where(it => it.id == row.id) is some(job) { <Cell job={job} field={field}/> }
+    }
+  </data_table.Table>
+  if @rows.size > short_list { <data_table.Footer table={@table}/> }
+}
+
+view Cell(job: Job, field: Str) {
+  if Way.from_name(field) is some(way) {
+    <Choice job={job} way={way}/>
+  } else if field == "short" {
+    {job.degrees_short.with_noun("degree", "degrees")}
+  } else {
+    <div class="building" data-tint={tint(job.id)}>
+      <strong>{job.building.name}</strong>
+      <small>
+        "Has {words.plain(job.building.radiators)} kW, {words.plain(job.building.max_flow)} m³/h"
+      </small>
+      if job.is_beyond_help() {
+        <small class="hopeless">"Beyond help at {words.all_spans(job.hopeless)}"</small>
+      }
+    </div>
+  }
+}
+
+view Choice(job: Job, way: Way) {
+  live offer = job.offers.first_where(it => it.way == way)
+  live is_chosen = picking.chosen(job, state.picks)?.way == way
+
+  <label class="choice" class.chosen={@is_chosen} class.useless={@offer is none}>
+    // Pressing the way that's already on changes nothing here, but it still makes that a pick.
+    <input
+      type="radio"
+      name="way{job.id}"
+      aria-label="{way.label} for {job.building.name}"
+      aria-describedby="size{job.id}-{way.name}"
+      checked={@is_chosen}
+      disabled={@offer is none}
+      on.click={state.pick(job.id, way)}
+      on.keydown.space={state.pick(job.id, way)}
+    />
+    <span id="size{job.id}-{way.name}">{@offer.map(it => sizes(it)) else "Can’t do it"}</span>
+  </label>
+}
+
+fn sizes(offer: Offer) -> Text {
+  radiators = "{words.plain(offer.after.radiators)} kW"
+  flow = "{words.plain(offer.after.max_flow)} m³/h"
+  match offer.way {
+    :radiators => radiators
+    :flow => flow
+    :both => "{offer.steps}%: {radiators}, {flow}"
+  }
+}
