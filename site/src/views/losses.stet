@@ -5,7 +5,7 @@ import ../state
 import ./words
 
 live yours = network.megawatt_hours_lost(state.degrees)
-live today = state.today.map(it => state.losses(state.buildings, it))
+pub live today = state.today.map(it => state.losses(state.buildings, it))
 live most = max(max(@yours, @today else 0.0), max(state.lowest_losses else 0.0, 0.001))
 
 pub view Losses() {
@@ -61,6 +61,10 @@ view Bar(kind: Literal, label: Str, lost: F64?) {
 // Heat that's saved by leaving a building cold isn't offered as a saving.
 fn comparison(lost: F64, before: F64, is_accepted: Bool) -> Text {
   if not is_accepted { return "It doesn’t count while a building is cold." }
+  against_today(lost, before)
+}
+
+pub fn against_today(lost: F64, before: F64) -> Text {
   if lost == before { return "The same as today." }
 
   difference = (lost - before).abs()

@@ -1,11 +1,13 @@
 // What it would take to keep every building warm under the operator's curve.
 import fields
+import icons { Icon }
 import extra/data_table { column }
-import ../rules/picking
+import ../rules/picking { Added }
 import ../rules/ways { Offer, Way }
 import ../rules/work { Job }
 import ../state
 import ./colors { tint }
+import ./losses
 import ./words
 
 // The table only pages through these, and each cell is drawn from the job that its row names.
@@ -23,14 +25,56 @@ const columns: List<data_table.Column> = [
 
 // This waits for a drag to be let go, which keeps the drag smooth.
 live jobs = work.jobs(state.buildings, state.settled_curve, state.margin)
+live after_work = picking.done(state.buildings, @jobs, state.picks)
 
 pub view WorkList() {
   if not @jobs.is_empty() {
     <section id="work" class="panel work" aria-labelledby="work-title">
-      <header><h2 id="work-title">"Work for this curve"</h2></header>
+      <header>
+        <h2 id="work-title">"Work for this curve"</h2>
+        <button disabled={@after_work is none} on.click={do_the_work()}>
+          <Icon name={icons.wrench}/>"Do the work"
+        </button>
+      </header>
+      <Summary/>
       <Jobs/>
     </section>
   }
+}
+
+fn do_the_work() {
+  buildings = @after_work else return
+  state.change_with_notice(
+    "Did the work on {@jobs.size.with_noun("building", "buildings")}.",
+    it => it.buildings = buildings,
+  )
+}
+
+view Summary() {
+  live beyond_help = @jobs.count(job => job.is_beyond_help())
+  live lost = @after_work.map(it => state.losses(it, state.settled_curve))
+
+  <div class="summary">
+    <p>
+      "{@jobs.size.with_noun("building is", "buildings are")} cold. The picked work adds {additions(picking.added(@jobs, state.picks))}."
+    </p>
+    if @lost is some(lost) {
+      <p>
+        "After it, your curve would lose " <strong>{words.energy(lost)}</strong> "."
+        if losses.today is some(today) { " {losses.against_today(lost, today)}" }
+      </p>
+    } else {
+      <p class="hopeless">
+        "{@beyond_help.with_noun("building is", "buildings are")} beyond help, so no work can get this curve accepted."
+      </p>
+    }
+  </div>
+}
+
+fn additions(added: Added) -> Text {
+  radiators = if added.radiators == 0 { "no" } else { "{words.plain(added.radiators)} kW of" }
+  flow = if added.flow == 0 { "no" } else { "{words.plain(added.flow)} m³/h of" }
+  "{radiators} radiators and {flow} flow"
 }
 
 view Jobs() {

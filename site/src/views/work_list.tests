@@ -1,6 +1,6 @@
 import json
 import test_tabs { BrowserTab, css, open_tab }
-import ../helpers { fill_in, open_lines, open_network, verdict }
+import ../helpers { cells, fill_in, messages, open_lines, open_network, verdict }
 import ../rules/examples { five_lower }
 import ../rules/plan { Plan }
 import ../rules/sample
@@ -29,6 +29,8 @@ fn offered(tab: BrowserTab) -> List<Text> { tab.texts(css(".work .choice")) }
 
 fn chosen(tab: BrowserTab) -> List<Text> { tab.texts(css(".work .choice:has(:checked)")) }
 
+fn summary(tab: BrowserTab) -> List<Text> { tab.texts(css(".work .summary p")) }
+
 test "the sample has no work to do, and five lower it has three buildings with three ways each" {
   tab = open_tab("/")
   expect not tab.is_visible("Work for this curve")
@@ -44,6 +46,10 @@ test "the sample has no work to do, and five lower it has three buildings with t
   expect offered(tab)[6..] == ["389.7 kW", "Can’t do it", "55%: 364.3 kW, 21.7 m³/h"]
   expect chosen(tab) == ["6.07 m³/h", "658.8 kW", "389.7 kW"]
   expect tab.is_disabled("Flow for Care Home") and not tab.is_disabled("Flow for Mill Flats")
+  expect summary(tab) == [
+    "3 buildings are cold. The picked work adds 303.5 kW of radiators and 0.87 m³/h of flow.",
+    "After it, your curve would lose 777.1 MWh. 193.4 MWh less than today, or 19.9%.",
+  ]
   expect verdict(tab)[0] == "Not accepted" and tab.is_disabled("Export curve")
 }
 
@@ -128,6 +134,8 @@ test "a tab that was frozen clears its picks when it catches up with other build
 test "buildings that are beyond help come first, and say at which degrees" {
   tab = open_tab("/")
   enter(tab, "Cooling on the way", "10")
+  expect summary(tab)[0]
+    == "1 building is cold. The picked work adds no radiators and 0.08 m³/h of flow."
   expect names(tab) == ["Old School"] and shortages(tab) == ["1 degree"]
   expect chosen(tab) == ["5.28 m³/h"]
 
@@ -136,10 +144,76 @@ test "buildings that are beyond help come first, and say at which degrees" {
   expect names(tab) == [
     "Care Home", "Mill Flats", "Birch Tower", "Town Hall", "Library", "Old School", "Sports Hall",
   ]
-  expect tab.texts(css(".work .hopeless")) == List.filled(5, Text("Beyond help at 15 °C"))
+  expect tab.texts(css(".work .building .hopeless")) == List.filled(5, Text("Beyond help at 15 °C"))
   expect shortages(tab)[5..] == ["8 degrees", "4 degrees"]
   expect offered(tab)[..17].all(it => it == "Can’t do it")
   expect tab.count(css(".work input:disabled")) == offered(tab).count(it => it == "Can’t do it")
   expect chosen(tab).size == 2 and chosen(tab)[0].starts_with("531%: ")
   expect chosen(tab)[1] == "1400.7 kW"
+  expect summary(tab)[0].starts_with("7 buildings are cold.") and tab.is_disabled("Do the work")
+  expect summary(tab)[1] == "5 buildings are beyond help, so no work can get this curve accepted."
+}
+
+test "doing the work gets the curve accepted in one step, with nothing to spare" {
+  tab = open_five_lower()
+  tab.click("Do the work")
+  expect verdict(tab)[0] == "Accepted" and not tab.is_visible("Work for this curve")
+  expect tab.texts(css(".losses .yours dd")) == ["777.1 MWh"]
+  tab.click("Export curve")
+  exported = tab.downloads()[0].body.utf8_lossy()
+  expect exported.contains("\n-20,101\n") and exported.ends_with("\n15,35\n")
+
+  tab.click("Undo")
+  expect names(tab) == ["Old School", "Mill Flats", "Care Home"] and tab.is_disabled("Undo")
+  tab.click("Redo")
+  tab.click("Edit Mill Flats")
+  fill_in(tab, ["Mill Flats", "610", "658.7"])
+  tab.click("Save")
+  expect verdict(tab)[0] == "Not accepted" and names(tab) == ["Mill Flats"]
+}
+
+test "the summary and the work follow the picks, which the work then clears" {
+  tab = open_five_lower()
+  tab.click("Radiators for Old School")
+  expect summary(tab) == [
+    "3 buildings are cold. The picked work adds 534 kW of radiators and no flow.",
+    "After it, your curve would lose 773.8 MWh. 196.7 MWh less than today, or 20.3%.",
+  ]
+
+  tab.click("Both for Care Home")
+  tab.click("Do the work")
+  expect cells(tab, 3)
+    == ["185 kW", "790.5 kW", "1250 kW", "658.8 kW", "330 kW", "364.3 kW", "360 kW"]
+  expect cells(tab, 4)
+    == ["5 m³/h", "5.2 m³/h", "21 m³/h", "15 m³/h", "7.5 m³/h", "21.7 m³/h", "9 m³/h"]
+  tab.press("control+z")
+  expect chosen(tab) == ["6.07 m³/h", "658.8 kW", "389.7 kW"]
+}
+
+test "work is listed where no curve can work, and with no curve for today nothing is compared" {
+  tab = open_tab("/")
+  open_lines(tab, ["Mill,100,100,0.8", "Baths,100,30,50", "Barn,100,30,0.8", "Hall,100,400,10"])
+  expect verdict(tab)[0] == "No curve can work"
+  expect names(tab) == ["Barn", "Mill", "Baths"]
+  expect shortages(tab) == ["93 degrees", "32 degrees", "29 degrees"]
+  expect chosen(tab) == ["125%: 67.5 kW, 1.8 m³/h", "1.25 m³/h", "42.9 kW"]
+  expect ["Radiators for Barn", "Flow for Barn", "Radiators for Mill", "Flow for Baths"].all(
+    way => tab.is_disabled(way)
+  )
+
+  // The ticket has 1155.0, give or take 0.2. Returns are rounded up to a hundredth of a degree
+  // here, and each hundredth is 0.09 MWh.
+  expect summary(tab)[1] == "After it, your curve would lose 1155.1 MWh."
+
+  tab.click("Do the work")
+  expect verdict(tab)[0] == "Accepted"
+  expect (cells(tab, 3)[3], cells(tab, 4)[3]) == ("400 kW", "10 m³/h")
+}
+
+test "a tab that was frozen does no work on buildings that have since changed" {
+  tab = open_five_lower()
+  tab.store(:local, "heating-plan", json.encode(sample.district), is_heard: false)
+  tab.click("Do the work")
+  expect messages(tab).map(it => it.starts_with("Another tab")) == [true]
+  expect tab.stored(:local, "heating-plan") == json.encode(sample.district)
 }
