@@ -25,7 +25,7 @@ claim before commands.download_curve(text) {
   }
 }
 
-claim never uses Files.download except [commands.download_curve, sheet_buttons.download_buildings]
+claim never uses Files.download except [commands.download_curve, sheet_buttons.download_buildings, work_list.download_work]
 
 view Page() {
   <div class="page" on.keydown={commands.press(event)}>

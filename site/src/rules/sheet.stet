@@ -1,6 +1,8 @@
-// Reads and writes a list of buildings as CSV, for a spreadsheet.
+// Reads and writes a list of buildings as CSV, for a spreadsheet, and writes the work on them.
 import csv
 import ./building { Building, Demand, Flow, Name, Rating, Room }
+import ./picking { Picks }
+import ./work { Job }
 
 data Line {
   name: Name,
@@ -12,6 +14,16 @@ data Line {
 
 Line is csv.Csv
 
+data WorkLine {
+  name: Name,
+  radiators_kw: Rating,
+  new_radiators_kw: Rating?,
+  max_flow_m3h: Flow,
+  new_max_flow_m3h: Flow?,
+}
+
+WorkLine is csv.Csv
+
 // A line's figures as they're written, before it's known which mark they use.
 data Figures { demand_kw: Figure, radiators_kw: Figure, max_flow_m3h: Figure, room_c: Figure = "" }
 
@@ -20,18 +32,34 @@ Figures is csv.Csv
 type Figure = Text where not may_mark_thousands(it)
 
 pub fn write(buildings: [Building]) -> Text {
-  var writer = csv.Writer.for_people(',')
-  writer.write_header<Line>()
-  for building in buildings {
-    writer.write_record(Line {
-      name: building.name,
-      demand_kw: building.demand,
-      radiators_kw: building.radiators,
-      max_flow_m3h: building.max_flow,
-      room_c: building.room,
-    }) catch _ {
-      panic("a line fits its own header")
+  write_lines(buildings.map(building => Line {
+    name: building.name,
+    demand_kw: building.demand,
+    radiators_kw: building.radiators,
+    max_flow_m3h: building.max_flow,
+    room_c: building.room,
+  }))
+}
+
+// The new sizes are empty for a building that's beyond help.
+pub fn write_work(jobs: [Job], picks: Picks) -> Text {
+  write_lines(jobs.map(job => {
+    offer = picking.chosen(job, picks)
+    WorkLine {
+      name: job.building.name,
+      radiators_kw: job.building.radiators,
+      new_radiators_kw: offer?.after.radiators,
+      max_flow_m3h: job.building.max_flow,
+      new_max_flow_m3h: offer?.after.max_flow,
     }
+  }))
+}
+
+fn write_lines<T: csv.Csv>(lines: [T]) -> Text {
+  var writer = csv.Writer.for_people(',')
+  writer.write_header<T>()
+  for line in lines {
+    writer.write_record(line) catch _ { panic("a line fits its own header") }
   }
 
   // Excel needs the byte-order mark to read accents.

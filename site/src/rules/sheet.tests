@@ -1,3 +1,4 @@
+import ./curve { Curve }
 import ./examples { narrow_pipe, textbook }
 
 test "what's written reads back, whatever a building is called" {
@@ -88,4 +89,13 @@ test "figures are read as they were meant, whatever marks and separator a spread
 fn sheet_of(cells: [Text], separator: Str) -> Text {
   header = "name,demand_kw,radiators_kw,max_flow_m3h,room_c".replace(",", separator)
   "{header}\n{cells.map(cell => "\"{cell}\"").join(separator)}\n"
+}
+
+test "the work list guards a name as the list of buildings does" {
+  (name, line) = each(
+    ("=SUM(A1)", `"'=SUM(A1)","99.9","100.0","8.60","8.60"`),
+    (`Smith, "J"`, `"Smith, ""J""",99.9,100.0,8.60,8.60`),
+  )
+  jobs = work.jobs([Building { ..textbook, name, radiators: 99.9 }], Curve.straight(75, 75), 0)
+  expect write_work(jobs, Map()).lines()[1] == line
 }

@@ -1,8 +1,10 @@
 // What it would take to keep every building warm under the operator's curve.
+import browser
 import fields
 import icons { Icon }
 import extra/data_table { column }
 import ../rules/picking { Added }
+import ../rules/sheet
 import ../rules/ways { Offer, Way }
 import ../rules/work { Job }
 import ../state
@@ -32,14 +34,24 @@ pub view WorkList() {
     <section id="work" class="panel work" aria-labelledby="work-title">
       <header>
         <h2 id="work-title">"Work for this curve"</h2>
-        <button disabled={@after_work is none} on.click={do_the_work()}>
-          <Icon name={icons.wrench}/>"Do the work"
-        </button>
+        <div class="row">
+          <button class="ghost" on.click={download_work()}>
+            <Icon name={icons.download}/>"Save work list"
+          </button>
+          <button disabled={@after_work is none} on.click={do_the_work()}>
+            <Icon name={icons.wrench}/>"Do the work"
+          </button>
+        </div>
       </header>
       <Summary/>
       <Jobs/>
     </section>
   }
+}
+
+fn download_work() {
+  if state.was_out_of_date() { return }
+  Files.download(File([sheet.write_work(@jobs, state.picks)], "work-list.csv"))
 }
 
 fn do_the_work() {

@@ -31,6 +31,13 @@ fn chosen(tab: BrowserTab) -> List<Text> { tab.texts(css(".work .choice:has(:che
 
 fn summary(tab: BrowserTab) -> List<Text> { tab.texts(css(".work .summary p")) }
 
+const heading = "\u{feff}name,radiators_kw,new_radiators_kw,max_flow_m3h,new_max_flow_m3h\r\n"
+
+fn saved_list(tab: BrowserTab) -> Text {
+  tab.click("Save work list")
+  tab.downloads()[0].body.utf8_lossy()
+}
+
 test "the sample has no work to do, and five lower it has three buildings with three ways each" {
   tab = open_tab("/")
   expect not tab.is_visible("Work for this curve")
@@ -152,6 +159,7 @@ test "buildings that are beyond help come first, and say at which degrees" {
   expect chosen(tab)[1] == "1400.7 kW"
   expect summary(tab)[0].starts_with("7 buildings are cold.") and tab.is_disabled("Do the work")
   expect summary(tab)[1] == "5 buildings are beyond help, so no work can get this curve accepted."
+  expect saved_list(tab).starts_with("{heading}Care Home,235.0,,14.00,\r\nMill Flats,")
 }
 
 test "doing the work gets the curve accepted in one step, with nothing to spare" {
@@ -210,10 +218,22 @@ test "work is listed where no curve can work, and with no curve for today nothin
   expect (cells(tab, 3)[3], cells(tab, 4)[3]) == ("400 kW", "10 m³/h")
 }
 
-test "a tab that was frozen does no work on buildings that have since changed" {
+test "a tab that was frozen neither does nor saves the work on buildings that have since changed" {
   tab = open_five_lower()
   tab.store(:local, "heating-plan", json.encode(sample.district), is_heard: false)
-  tab.click("Do the work")
+  tab.click(each("Do the work", "Save work list"))
+  expect tab.downloads().is_empty()
   expect messages(tab).map(it => it.starts_with("Another tab")) == [true]
   expect tab.stored(:local, "heating-plan") == json.encode(sample.district)
+}
+
+test "the saved work list follows the picks" {
+  tab = open_five_lower()
+  tab.click("Radiators for Old School")
+  lines = [
+    "Old School,560.0,790.5,5.20,5.20",
+    "Mill Flats,510.0,658.8,15.00,15.00",
+    "Care Home,235.0,389.7,14.00,14.00",
+  ]
+  expect saved_list(tab) == "{heading}{lines.join("\r\n")}\r\n"
 }
