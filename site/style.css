@@ -52,7 +52,7 @@ main, .stage, .side { display: grid; grid-template-columns: minmax(0, 1fr); gap:
   main { grid-template-columns: minmax(0, 1fr) 22rem }
   main > .panel { grid-column: 1 / -1 }
   .stage { align-content: start }
-  .side { grid-template-rows: auto 1fr }
+  .side { grid-area: 1 / 2; grid-template-rows: auto 1fr }
 }
 
 .panel {

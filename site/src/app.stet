@@ -50,8 +50,9 @@ view Page() {
           <Chart/>
         </section>
         <Street/>
-        <WorkList/>
       </div>
+      // It comes and goes with the curve, so it's under the chart and the street, which mustn't move.
+      <WorkList/>
       <div class="side"><Losses/><Ranking/></div>
       <Buildings/>
       <Method/>

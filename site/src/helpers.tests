@@ -24,7 +24,7 @@ pub fn open_network(
   tab
 }
 
-pub fn verdict(tab: BrowserTab) -> List<Text> { tab.texts(css(".verdict p > *")) }
+pub fn verdict(tab: BrowserTab) -> List<Text> { tab.texts(css(".verdict :is(strong, span)")) }
 
 // One column of the table of buildings, counting from 1.
 pub fn cells(tab: BrowserTab, column: Int) -> List<Text> {

@@ -157,3 +157,21 @@ test "however close the points are, no labels overlap, and the selected point ha
     expect tab.is_visible(css(label_of(selected))) and overlapping_labels(tab) == []
   }
 }
+
+test "the list of work waits for a drag to be let go, and never moves the chart or the street" {
+  set_time_limit(120s)
+  tab = open_network()
+  tab.resize(each(320, 800, 1440), 800)
+  still = [css(".plot"), css(".street")]
+  before = still.map(it => tab.bounding_box(it))
+
+  for (from, to, rows_before, rows_after) in [(100.0, 70.0, 0, 2), (70.0, 100.0, 2, 0)] {
+    start_drag(tab, -20.0, from, to)
+    expect tab.count(css(".work .building")) == rows_before
+    expect tab.bounding_box(css(".plot")) == before[0]
+    tab.pointer_up()
+    expect tab.count(css(".work .building")) == rows_after
+    expect tab.bounding_box(css(".plot")) == before[0]
+    expect tab.bounding_box(css(".street")).y == before[1].y
+  }
+}

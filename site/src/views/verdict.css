@@ -12,11 +12,13 @@
 .verdict.accepted { color: var(--good) }
 .verdict :global(svg) { flex: none; width: 1.9rem; height: 1.9rem }
 
-p { display: grid; margin: 0; line-height: 1.2 }
-strong { font-size: 1.05rem }
+p { display: grid; grid-template-columns: auto 1fr; align-items: baseline; margin: 0; line-height: 1.2 }
+strong { font-size: 1.05rem; white-space: nowrap }
+a { grid-area: 1 / 2; justify-self: start; margin-left: 0.7rem; font-size: 0.85rem; white-space: nowrap }
 
 span {
   display: -webkit-box;
+  grid-column: 1 / -1;
   overflow: hidden;
   color: var(--foreground);
   font-size: 0.9rem;

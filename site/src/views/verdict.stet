@@ -4,6 +4,7 @@ import ../rules/acceptance
 import ../rules/units { Margin, max_supply }
 import ../state
 import ./words
+import ./work_list
 
 live cold_names = state.checked.cold.map(building => building.name)
 live unworkable = state.limits.filter(limit => limit.supply is none).map(limit => limit.outdoor)
@@ -29,6 +30,7 @@ pub view Verdict() {
         <span>
           "Even {max_supply} °C is too cool for {words.listed(@out_of_reach_names)} at {words.spans(@unworkable)}."
         </span>
+        <WorkLink/>
       </p>
     } else {
       <p>
@@ -36,9 +38,15 @@ pub view Verdict() {
         <span>
           "Too cool for {words.listed(@cold_names)} at {words.spans(state.short_degrees)}."
         </span>
+        <WorkLink/>
       </p>
     }
   </div>
+}
+
+// The chart and the street fill most screens, so the list is often just out of sight.
+view WorkLink() {
+  if not work_list.jobs.is_empty() { <a href="#work">"See the work"</a> }
 }
 
 // This leads its sentence, since a narrow screen cuts off the end.

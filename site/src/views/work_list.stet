@@ -23,10 +23,10 @@ const short_list = 10
 const columns: List<data_table.Column> = [
   column("name", "Building", sortable: false, cell_class: "wrap"),
   column("short", "Short by", numeric: true, has_data: false),
-] + Way.all.map(way => column(way.name, way.label, has_data: false))
+] + Way.all.map(way => column(way.name, way.label, cell_class: "wrap", has_data: false))
 
 // This waits for a drag to be let go, which keeps the drag smooth.
-live jobs = work.jobs(state.buildings, state.settled_curve, state.margin)
+pub live jobs = work.jobs(state.buildings, state.settled_curve, state.margin)
 live after_work = picking.done(state.buildings, @jobs, state.picks)
 
 pub view WorkList() {

@@ -1,7 +1,9 @@
 import json
-import test_tabs { BrowserTab, css, open_tab }
+import test_tabs { BrowserTab, css, open_tab, wait }
 import ../helpers { cells, fill_in, messages, open_lines, open_network, verdict }
-import ../rules/examples { five_lower }
+import ../rules/building { Building }
+import ../rules/curve { Curve }
+import ../rules/examples { five_lower, textbook }
 import ../rules/plan { Plan }
 import ../rules/sample
 
@@ -236,4 +238,31 @@ test "the saved work list follows the picks" {
     "Care Home,235.0,389.7,14.00,14.00",
   ]
   expect saved_list(tab) == "{heading}{lines.join("\r\n")}\r\n"
+}
+
+test "the verdict's link brings the list into sight" {
+  tab = open_five_lower()
+  tab.resize(1280, 700)
+  expect tab.bounding_box(css("#work")).y > 700.0
+  tab.click("See the work")
+  wait(1s)
+  expect tab.bounding_box(css("#work")).y < 100.0
+}
+
+test "the longest name and the largest figures fit any screen" {
+  starved = Building {
+    id: 1,
+    name: "W".repeat(80),
+    demand: 5000,
+    radiators: 19_000,
+    max_flow: 0.01,
+  }
+
+  tab = open_network(buildings: [starved], curve: Curve.straight(75, 75))
+  for width in [320, 780, 1060] {
+    tab.resize(width, 800)
+    (panel, last) = (tab.bounding_box(css("#work")), tab.bounding_box(css("#size1-both")))
+    expect last.x + last.width <= panel.x + panel.width
+    expect not tab.overflows_horizontally(css("html"))
+  }
 }
