@@ -25,7 +25,11 @@ claim before commands.download_curve(text) {
   }
 }
 
-claim never uses Files.download except [commands.download_curve, sheet_buttons.download_buildings, work_list.download_work]
+claim never uses Files.download except [
+  commands.download_curve,
+  sheet_buttons.download_buildings,
+  work_list.download_work,
+]
 
 view Page() {
   <div class="page" on.keydown={commands.press(event)}>
@@ -51,7 +55,8 @@ view Page() {
         </section>
         <Street/>
       </div>
-      // It comes and goes with the curve, so it's under the chart and the street, which mustn't move.
+      // It comes and goes with the curve, so it's under the chart and the street, which mustn't
+      // move.
       <WorkList/>
       <div class="side"><Losses/><Ranking/></div>
       <Buildings/>
