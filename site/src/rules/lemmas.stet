@@ -4,7 +4,13 @@ import ./laws {
   can_hold, gets_enough_heat, heat_lost, heat_lost_at, heats, holds_at, is_throttled,
   radiators_give, radiators_give_at, water_carries,
 }
-import ./units { Needed, Outdoor, beyond_any_need, coldest }
+import ./units { Needed, Outdoor, beyond_any_need, coldest, outdoors }
+
+pub proof fn every_degree_is_checked() {
+  claim every outdoor: Outdoor { outdoors.has(outdoor) } by {
+    prove outdoors[outdoor - coldest] == outdoor
+  }
+}
 
 // If a building gets enough heat from some supply, it does from every hotter one.
 pub proof fn hotter_is_never_worse(building: Building, outdoor: Int, supply: Int) {
@@ -78,6 +84,28 @@ pub proof fn bigger_radiators_are_never_worse(
     warmth = (supply - before.room * 100) * (returning - before.room * 100)
     mul_nonnegative(warmth, warmth)
     mul_monotonic(smaller * smaller * smaller, bigger * bigger * bigger, warmth * warmth)
+  }
+}
+
+// A building that gets enough heat still does with more flow.
+pub proof fn more_flow_is_never_worse(
+  before: Building,
+  after: Building,
+  outdoor: Int,
+  supply: Int,
+) {
+  require after == Building { ..before, max_flow: after.max_flow },
+    before.max_flow <= after.max_flow
+  claim if gets_enough_heat(before, outdoor, supply) { gets_enough_heat(after, outdoor, supply) }
+
+  less = before.max_flow.units * 10
+  more = after.max_flow.units * 10
+  prove every returning in 0..supply {
+    if heats(before, outdoor, less, supply, returning) {
+      heats(after, outdoor, more, supply, returning)
+    }
+  } by {
+    mul_monotonic(less, more, supply - returning)
   }
 }
 

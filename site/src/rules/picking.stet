@@ -108,6 +108,11 @@ pub data Added { radiators: Kilowatts = 0, flow: CubicMetersAnHour = 0 }
 
 // What the chosen ways add in all. A building that's beyond help adds nothing.
 pub fn added(jobs: [Job], picks: Picks) -> Added {
+  claim result.radiators.units
+    == jobs.sum(job => ends_as(job, picks).radiators.units - job.building.radiators.units)
+  claim result.flow.units
+    == jobs.sum(job => ends_as(job, picks).max_flow.units - job.building.max_flow.units)
+
   var total = Added {}
   for job in jobs {
     offer = chosen(job, picks) else continue
@@ -116,4 +121,8 @@ pub fn added(jobs: [Job], picks: Picks) -> Added {
   }
 
   total
+}
+
+pub spec fn ends_as(job: Job, picks: Picks) -> Building {
+  chosen(job, picks)?.after else job.building
 }

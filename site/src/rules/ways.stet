@@ -4,6 +4,7 @@ import ./curve { Curve }
 import ./halving { threshold }
 import ./heat
 import ./laws
+import ./lemmas
 import ./units { Margin, Outdoor, arriving, outdoors }
 
 pub table Way | label: Str {
@@ -13,7 +14,7 @@ pub table Way | label: Str {
 }
 
 // This many steps of any way take even the smallest building to its limits.
-const max_steps = 5_000_000
+pub const max_steps = 5_000_000
 
 // A step is 0.1 kW of radiators, 0.01 m³/h of flow, or one percent of both.
 pub type Steps = Int where 0 <= it <= max_steps
@@ -60,9 +61,13 @@ pub fn least(building: Building, way: Way, curve: Curve, margin: Margin) -> Offe
     none => is_useless(way, building, curve, margin)
   }
 
+  proof fewer_steps_are_never_better(building, way, max_steps, curve, margin)
   if not is_warm(grown(building, way, max_steps), curve, margin) { return none }
 
   steps = threshold(0, max_steps, it => is_warm(grown(building, way, it), curve, margin))
+
+  // Halving finds the one turning point, because a step more is never worse.
+  proof fewer_steps_are_never_better(building, way, steps - 1, curve, margin)
   Offer { way, steps, after: grown(building, way, steps) }
 }
 
@@ -80,6 +85,10 @@ pub fn grown(building: Building, way: Way, steps: Steps) -> Building {
       result.max_flow.units == min(flow + steps, 50_000) and result.radiators.units == radiators
     :both => is_rounded_up(result.radiators.units, radiators * (100 + steps), 200_000)
       and is_rounded_up(result.max_flow.units, flow * (100 + steps), 50_000)
+  }
+
+  claim if steps == max_steps {
+    (way == :flow or result.radiators == 20_000) and (way == :radiators or result.max_flow == 500)
   }
 
   (tenths, hundredths) = (building.radiators.units, building.max_flow.units)
@@ -106,4 +115,36 @@ pub fn is_warm(building: Building, curve: Curve, margin: Margin) -> Bool {
   claim result == is_kept_warm(building, curve, margin)
 
   outdoors.all(it => heat.stays_warm(building, it, arriving(curve.supply_at(it), margin)))
+}
+
+proof fn fewer_steps_are_never_better(
+  building: Building,
+  way: Way,
+  steps: Steps,
+  curve: Curve,
+  margin: Margin,
+) {
+  claim every fewer: Steps {
+    if fewer <= steps and is_kept_warm(grown(building, way, fewer), curve, margin) {
+      is_kept_warm(grown(building, way, steps), curve, margin)
+    }
+  } by {
+    mul_monotonic(fewer, steps, building.radiators.units)
+    mul_monotonic(fewer, steps, building.max_flow.units)
+    enlarging_keeps_warm(grown(building, way, fewer), grown(building, way, steps), curve, margin)
+  }
+}
+
+pub proof fn enlarging_keeps_warm(before: Building, after: Building, curve: Curve, margin: Margin) {
+  require is_enlargement(before, after), is_kept_warm(before, curve, margin)
+  claim is_kept_warm(after, curve, margin)
+
+  halfway = Building { ..before, radiators: after.radiators }
+  prove every outdoor: Outdoor {
+    laws.gets_enough_heat(after, outdoor, (curve.supply_at(outdoor) - margin) * 100)
+  } by {
+    water = (curve.supply_at(outdoor) - margin) * 100
+    lemmas.bigger_radiators_are_never_worse(before, halfway, outdoor, water)
+    lemmas.more_flow_is_never_worse(halfway, after, outdoor, water)
+  }
 }

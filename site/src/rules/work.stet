@@ -3,6 +3,7 @@ import ./building { Building, largest_flow, max_rating }
 import ./curve { Curve }
 import ./heat
 import ./laws
+import ./lemmas
 import ./units { Margin, Outdoor, arriving, outdoors }
 import ./ways { Offer, Way, is_kept_warm, is_least, is_useless }
 
@@ -78,7 +79,10 @@ pub fn jobs(buildings: [Building], curve: Curve, margin: Margin) -> List<Job> {
   }
 
   var found = List<Job>()
-  for building in buildings {
+  for at, building in buildings {
+    invariant are_jobs_of(found, buildings[..at], curve, margin)
+    invariant if buildings.all_distinct(it => it.id) { found.all_distinct(it => it.id) }
+
     if not ways.is_warm(building, curve, margin) { found.push(job_for(building, curve, margin)) }
   }
 
@@ -93,15 +97,36 @@ fn job_for(building: Building, curve: Curve, margin: Margin) -> Job {
   claim result.building == building and is_right(result, curve, margin)
 
   largest = Building { ..building, radiators: max_rating, max_flow: largest_flow }
+  offers = Way.all.filter_map(way => ways.least(building, way, curve, margin))
+  hopeless = cold_degrees(largest, curve, margin)
+
+  // Both limits do whatever any way can, and enough steps of both reach them.
+  prove every offer in offers { is_kept_warm(largest, curve, margin) } by {
+    ways.enlarging_keeps_warm(offer.after, largest, curve, margin)
+  }
+
+  prove ways.grown(building, :both, ways.max_steps) == largest
+  prove offers.is_empty() == not is_kept_warm(largest, curve, margin)
+
   Job {
     id: building.id,
     building,
     degrees_short: degrees_short(building, curve, margin),
-    offers: Way.all.filter_map(way => ways.least(building, way, curve, margin)),
-    hopeless: outdoors.filter(outdoor => {
-      not heat.stays_warm(largest, outdoor, arriving(curve.supply_at(outdoor), margin))
-    }),
+    offers,
+    hopeless,
   }
+}
+
+fn cold_degrees(building: Building, curve: Curve, margin: Margin) -> List<Outdoor> {
+  claim never panics
+  claim result.is_empty() == is_kept_warm(building, curve, margin)
+  claim every outdoor: Outdoor {
+    result.has(outdoor)
+      == not laws.gets_enough_heat(building, outdoor, (curve.supply_at(outdoor) - margin) * 100)
+  }
+
+  proof lemmas.every_degree_is_checked()
+  outdoors.filter(it => not heat.stays_warm(building, it, arriving(curve.supply_at(it), margin)))
 }
 
 fn degrees_short(building: Building, curve: Curve, margin: Margin) -> Int {
@@ -111,11 +136,34 @@ fn degrees_short(building: Building, curve: Curve, margin: Margin) -> Int {
   claim result >= 1 and is_warm_after_rise(building, curve, margin, result)
   claim not is_warm_after_rise(building, curve, margin, result - 1)
 
-  var most = 0
-  for outdoor in outdoors {
-    to_send = heat.supply_to_send(building, outdoor, margin).ceil_div(100)
-    most = max(most, to_send - curve.supply_at(outdoor))
+  proof lemmas.every_degree_is_checked()
+  worst =
+    outdoors.max_by(it => short_at(it, building, curve, margin)) else panic("there are 36 degrees")
+  most = short_at(worst, building, curve, margin)
+  prove every outdoor: Outdoor {
+    laws.gets_enough_heat(building, outdoor, (curve.supply_at(outdoor) + most - margin) * 100)
+  } by {
+    prove outdoors.has(outdoor)
+    prove short_at(outdoor, building, curve, margin) <= most
   }
 
   most
+}
+
+// This is 0 or less where the building is warm.
+fn short_at(outdoor: Outdoor, building: Building, curve: Curve, margin: Margin) -> Int {
+  claim never panics
+  claim -200 <= result <= 500_000
+  claim every rise in 0..=500_000 {
+    laws.gets_enough_heat(building, outdoor, (curve.supply_at(outdoor) + rise - margin) * 100)
+      == (rise >= result)
+  } by {
+    lemmas.hotter_is_never_worse(
+      building,
+      outdoor,
+      (curve.supply_at(outdoor) + rise - margin) * 100,
+    )
+  }
+
+  heat.supply_to_send(building, outdoor, margin).ceil_div(100) - curve.supply_at(outdoor)
 }
