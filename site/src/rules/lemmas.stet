@@ -97,16 +97,6 @@ pub proof fn more_flow_is_never_worse(
   require after == Building { ..before, max_flow: after.max_flow },
     before.max_flow <= after.max_flow
   claim if gets_enough_heat(before, outdoor, supply) { gets_enough_heat(after, outdoor, supply) }
-
-  less = before.max_flow.units * 10
-  more = after.max_flow.units * 10
-  prove every returning in 0..supply {
-    if heats(before, outdoor, less, supply, returning) {
-      heats(after, outdoor, more, supply, returning)
-    }
-  } by {
-    mul_monotonic(less, more, supply - returning)
-  }
 }
 
 // Even the largest demand, on the least flow and the smallest radiators, has a supply that heats

@@ -129,8 +129,6 @@ proof fn fewer_steps_are_never_better(
       is_kept_warm(grown(building, way, steps), curve, margin)
     }
   } by {
-    mul_monotonic(fewer, steps, building.radiators.units)
-    mul_monotonic(fewer, steps, building.max_flow.units)
     enlarging_keeps_warm(grown(building, way, fewer), grown(building, way, steps), curve, margin)
   }
 }

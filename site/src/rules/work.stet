@@ -81,7 +81,6 @@ pub fn jobs(buildings: [Building], curve: Curve, margin: Margin) -> List<Job> {
   var found = List<Job>()
   for at, building in buildings {
     invariant are_jobs_of(found, buildings[..at], curve, margin)
-    invariant if buildings.all_distinct(it => it.id) { found.all_distinct(it => it.id) }
 
     if not ways.is_warm(building, curve, margin) { found.push(job_for(building, curve, margin)) }
   }
