@@ -67,3 +67,11 @@ test "whatever is picked, the work gets the curve accepted and changes only cold
   expect after.sum(it => it.radiators) == district.sum(it => it.radiators) + total.radiators
   expect after.sum(it => it.max_flow) == district.sum(it => it.max_flow) + total.flow
 }
+
+test "where both comes to the same as flow alone, flow is suggested" {
+  // Its radiators can't grow, and one percent of its flow is one step.
+  starved = Building { ..textbook, radiators: 20_000, max_flow: 1 }
+  [job] = work.jobs([starved], Curve.straight(75, 75), 0) else panic("it's cold")
+  expect job.offers.size == 2 and job.offers[0].after == job.offers[1].after
+  expect suggested(job)?.way == :flow
+}

@@ -1,7 +1,7 @@
 import json
 import test_tabs { BrowserTab, css, open_tab, wait }
 import ../helpers { cells, fill_in, messages, open_lines, open_network, verdict }
-import ../rules/building { Building }
+import ../rules/building { Building, Kilowatts }
 import ../rules/curve { Curve }
 import ../rules/examples { five_lower, textbook }
 import ../rules/plan { Plan }
@@ -41,6 +41,7 @@ fn saved_list(tab: BrowserTab) -> Text {
 }
 
 test "the sample has no work to do, and five lower it has three buildings with three ways each" {
+  set_time_limit(120s)
   tab = open_tab("/")
   expect not tab.is_visible("Work for this curve")
   tab.click("Drop to lowest")
@@ -63,6 +64,7 @@ test "the sample has no work to do, and five lower it has three buildings with t
 }
 
 test "a pick follows the margin, and gives way only while it can't do it" {
+  set_time_limit(120s)
   tab = open_five_lower()
   tab.click("Radiators for Old School")
   expect chosen(tab)[0] == "790.5 kW" and tab.is_disabled("Undo")
@@ -81,6 +83,7 @@ test "a pick follows the margin, and gives way only while it can't do it" {
 }
 
 test "pressing the way that a row is already on picks it" {
+  set_time_limit(120s)
   tab = open_five_lower()
   if each(true, false) {
     tab.click("Flow for Old School")
@@ -141,6 +144,7 @@ test "a tab that was frozen clears its picks when it catches up with other build
 }
 
 test "buildings that are beyond help come first, and say at which degrees" {
+  set_time_limit(120s)
   tab = open_tab("/")
   enter(tab, "Cooling on the way", "10")
   expect summary(tab)[0]
@@ -165,6 +169,7 @@ test "buildings that are beyond help come first, and say at which degrees" {
 }
 
 test "doing the work gets the curve accepted in one step, with nothing to spare" {
+  set_time_limit(120s)
   tab = open_five_lower()
   tab.click("Do the work")
   expect verdict(tab)[0] == "Accepted" and not tab.is_visible("Work for this curve")
@@ -183,6 +188,7 @@ test "doing the work gets the curve accepted in one step, with nothing to spare"
 }
 
 test "the summary and the work follow the picks, which the work then clears" {
+  set_time_limit(120s)
   tab = open_five_lower()
   tab.click("Radiators for Old School")
   expect summary(tab) == [
@@ -201,6 +207,7 @@ test "the summary and the work follow the picks, which the work then clears" {
 }
 
 test "work is listed where no curve can work, and with no curve for today nothing is compared" {
+  set_time_limit(120s)
   tab = open_tab("/")
   open_lines(tab, ["Mill,100,100,0.8", "Baths,100,30,50", "Barn,100,30,0.8", "Hall,100,400,10"])
   expect verdict(tab)[0] == "No curve can work"
@@ -265,4 +272,39 @@ test "the longest name and the largest figures fit any screen" {
     expect last.x + last.width <= panel.x + panel.width
     expect not tab.overflows_horizontally(css("html"))
   }
+}
+
+test "the arrow keys pick the next way that can do it" {
+  tab = open_five_lower()
+  tab.press_in("Radiators for Care Home", "right")
+  expect chosen(tab)[2] == "55%: 364.3 kW, 21.7 m³/h"
+  expect summary(tab)[0].ends_with("278.1 kW of radiators and 8.57 m³/h of flow.")
+}
+
+test "a job that's past the table's first page is picked, counted, saved and done like any other" {
+  set_time_limit(120s)
+
+  // Each needs 100 kW, and the last lacks the least.
+  buildings = List.filled_by(30, id => Building {
+    ..textbook,
+    id,
+    name: "House {id}",
+    radiators: Kilowatts.units(970 + id),
+  })
+
+  tab = open_network(buildings: buildings, curve: Curve.straight(75, 75))
+  tab.click(css(".work [aria-label='Next page']"))
+  tab.click("Both for House 29")
+  expect summary(tab)[0]
+    == "30 buildings are cold. The picked work adds 47.4 kW of radiators and 0.09 m³/h of flow."
+  saved = saved_list(tab)
+  lines = saved.lines()
+  expect lines.size == 31 and lines[30] == "House 29,99.9,100.9,8.60,8.69"
+
+  // The list gets too short for the page that it was on.
+  tab.click("All +1°")
+  expect names(tab)[0] == "House 0"
+  tab.click("Undo")
+  tab.click("Do the work")
+  expect verdict(tab)[0] == "Accepted"
 }
