@@ -40,7 +40,7 @@ It's written in Stet, whose pages are experimental. It has only been tried in Ch
    that day comes first, and so on down. Ties keep the list's order.
 5. **Point at an upgrade** to see the curve that it would allow, or press Upgrade to make it.
 6. **Draw the curve that you're aiming for.** While it leaves anyone cold, "Work for this curve" lists
-   what it would take (below).
+   what it would take. It's under the street, and the verdict links to it.
 7. **Export** an accepted curve, as a CSV file with a whole degree for each outdoor degree.
 
 Savings are measured from **today's curve**. Opening a CSV file or removing the last building drops it
@@ -50,7 +50,8 @@ curve". Undo and Load the sample bring it back. Nothing else drops it, so the sa
 district that was made by changing the sample a building at a time, or that was saved with it.
 
 The last 200 changes can be undone, until the page is reloaded or another tab changes the plan. A tab
-that has missed another's change catches up at the next change or export, and asks you to try again.
+that has missed another's change catches up at the next change, export or saved work list, and asks you
+to try again.
 
 A CSV file of buildings has the columns that Save CSV writes. It may leave out `room_c`, for rooms at
 20 °C, but only if it has no other column that could be meant for it. Between semicolons, tabs or
@@ -129,8 +130,9 @@ degree. A supply is what the plant sends, and each building is judged by the wat
   other point, and a shift moves them all as far as the plant can go.
 - **The export.** There's a file exactly when the check accepts the curve. It has that curve's whole
   degree for each checked degree, and every building gets enough heat at each. The page downloads
-  in just two places, Save CSV and Export curve. Export curve is only ever given that file, for the
-  operator's curve, the plan's margin and all of its buildings.
+  in just three places: Save CSV, Save work list and Export curve. Export curve is only ever given
+  that file, for the operator's curve, the plan's margin and all of its buildings as they are, so
+  work that's only listed counts for nothing there.
 - **Return water** is never warmer than the water that reaches the buildings, for each of them, warm
   or cold, and for the mix that gets back to the plant.
 - **A warm building** gets its demand from the least flow that will do, which is within its maximum.
@@ -147,14 +149,28 @@ degree. A supply is what the plant sends, and each building is judged by the wat
   somewhere or makes a degree workable, and it's listed once. Each upgrade's curve, workable degrees,
   total drop and largest drop are right, and the list is in their order. Making one changes only
   that building's radiators, and never leaves anyone cold at a supply that worked.
+- **The work list** has each building that the curve leaves cold, once, and no other. Raising the
+  whole curve by its degrees short would keep it warm, and one degree less wouldn't. Those beyond help
+  come first, and then the most degrees short. A building is beyond help exactly when both limits
+  leave it cold at some degree, and just those degrees are given.
+- **Each way that's offered** keeps its building warm at every checked degree, and no fewer steps
+  would. A way is withheld only if no size within the limits does it. Both is rounded up to each
+  step, and stops at each limit.
+- **The way that a row is on** is its pick if that's offered, and otherwise one that grows least. The
+  totals add up just what those ways add.
+- **Doing the work** is possible exactly when no building is beyond help. Whatever was picked, the
+  curve then heats every building. Each cold building gets the way that its row is on, which changes
+  only its radiators and flow and makes neither smaller. No other building changes.
+- **The order for a long street** has every building, and none needs hotter water than the one before.
 - **Saving or removing a building** loses no other, and a new one gets an id that's unused.
 - **Replacing the list, or removing its last building,** drops today's curve exactly when it has the
   sample's points. Neither changes the margin, your curve or the other settings.
 - **The points that are labeled** are at least three degrees apart, and include the selected one.
 
-Solving a building, moving the curve's points, the check, the export, the lowest curve and the
-ranking are also proved to end without a panic. The other proofs are about calls that return. The
-one about downloads rests on Stet's experimental model of a page, and all of them trust its libraries.
+Solving a building, moving the curve's points, the check, the export, the lowest curve, the ranking,
+and listing and doing the work are also proved to end without a panic. The other proofs are about
+calls that return. The one about downloads rests on Stet's experimental model of a page, and all of
+them trust its libraries.
 
 These are **checked at run time:**
 
@@ -167,13 +183,16 @@ These are **only tested:**
 
 - That the laws are the physics described above, against a model in floats and in closed form.
 - The winter's hours, the total of its losses, the heat that an upgrade saves, and a valve's percent.
-- That the first in the list is named when two buildings need the same supply.
-- Reading and writing the buildings' CSV, and the words of each refusal.
+- That the first in the list is named when two buildings need the same supply, and how ties go in
+  the work list, among its ways and in the street.
+- How long a pick lasts, and the loss after the work.
+- Reading and writing the buildings' CSV, writing the work list, and the words of each refusal.
 - That three degrees of the chart are room enough for a label.
 - All that the page draws and does, including undo, and how figures are rounded for show. The proofs
   stop at the rules and the export, so it's tests that show that the page gives the other rules the
-  buildings, curve, margin and degree that are on screen, turns a drag into the right point, drops
-  today's curve when a file is opened, and puts the right text in each file that it downloads.
+  buildings, curve, margin, picks and degree that are on screen, turns a drag into the right point,
+  drops today's curve when a file is opened, reorders only a street of more than seven, saves the
+  buildings that the work gives, and puts the right text in each file that it downloads.
 
 ## The code
 
