@@ -12,6 +12,14 @@ It's written in Stet, whose pages are experimental. It has only been tried in Ch
     stet prove          # proves the claims
     stet release        # writes the site to site/dist
 
+## An open question
+
+**Should "Export 8 points" raise a row, where it now refuses?** The controller draws its own lines
+between the eight points, and they can run under an accepted curve. After "Drop to lowest" in the
+sample, they'd leave three buildings cold, at ten outdoor degrees in all. SPEC.md says that exported
+points pass the same check as the curve, so the page then gives no file, and says why. It could raise
+rows until they pass, but they'd no longer be your curve's. In that example, one "All +1°" is enough.
+
 ## Two limits
 
 1. **The lowest curve is the aim, and it isn't always the one that loses least.** At its limit, a
@@ -42,6 +50,11 @@ It's written in Stet, whose pages are experimental. It has only been tried in Ch
 6. **Draw the curve that you're aiming for.** While it leaves anyone cold, "Work for this curve" lists
    what it would take. It's under the street, and the verdict links to it.
 7. **Export** an accepted curve, as a CSV file with a whole degree for each outdoor degree.
+   **Export 8 points** gives just the rows for every fifth degree, whether or not you have a point
+   there. The plant's controller follows straight lines between them, rounded down, so those lines
+   are checked too, at all 36 degrees and with the margin. They may be cooler than your curve. If
+   they'd leave a building cold, pressing the button gives no file, and a notice says who and when.
+   Both buttons are disabled while your curve isn't accepted, and neither changes your plan.
 
 Savings are measured from **today's curve**. Opening a CSV file or removing the last building drops it
 if it still has the sample's points, and any other stays. With none, nothing is drawn for today or
