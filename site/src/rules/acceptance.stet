@@ -1,4 +1,4 @@
-// Decides whether a curve is accepted, and writes the file that goes to the plant's controller.
+// Decides whether a curve is accepted, and writes the files that go to the plant's controller.
 import ./building { Building }
 import ./curve { Curve, Point }
 import ./heat
@@ -115,7 +115,25 @@ pub fn export_file(buildings: [Building], curve: Curve, margin: Margin) -> Text?
     none => result is none
   }
 
-  points = try accepted_points(buildings, curve, margin)
+  write_points(try accepted_points(buildings, curve, margin))
+}
+
+// The curve's point for every fifth degree. The controller draws its own lines between them, which
+// can be too cool even where the curve isn't. So there are none unless both are accepted.
+pub fn accepted_eight_points(buildings: [Building], curve: Curve, margin: Margin) -> List<Point>? {
+  followed = curve.in_eight_points()
+  if not check(buildings, curve, margin).is_accepted { return none }
+  if not check(buildings, followed, margin).is_accepted { return none }
+  followed.points
+}
+
+pub fn eight_point_file(buildings: [Building], curve: Curve, margin: Margin) -> Text? {
+  write_points(try accepted_eight_points(buildings, curve, margin))
+}
+
+fn write_points(points: [Point]) -> Text {
+  claim result.bytes == "outdoor_c,supply_c\n".bytes + rows(points)
+
   var text: Text = "outdoor_c,supply_c\n"
   for at, point in points {
     invariant text.bytes == "outdoor_c,supply_c\n".bytes + rows(points[..at])

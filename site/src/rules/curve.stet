@@ -2,6 +2,8 @@
 import json { Json }
 import ./units { Outdoor, Supply, coldest, mildest, nearest_supply, outdoors }
 
+const fifth_degrees: List<Outdoor> = [-20, -15, -10, -5, 0, 5, 10, 15]
+
 pub data Point { key outdoor: Outdoor, supply: Supply }
 
 pub type Curve { pub readonly points: List<Point> }
@@ -103,6 +105,12 @@ pub fn Curve.shifted(self, degrees: i8) -> Curve {
       supply: nearest_supply(point.supply + Int(degrees)),
     }),
   }
+}
+
+// The curve that the plant's controller follows, when it's given this one's supply at every fifth
+// degree. Between those it may be cooler than this one, or warmer.
+pub fn Curve.in_eight_points(self) -> Curve {
+  Curve { points: fifth_degrees.map(outdoor => Point { outdoor, supply: @supply_at(outdoor) }) }
 }
 
 // The curve that sends exactly these supplies, from the coldest degree to the mildest. Each line
