@@ -3,7 +3,7 @@ import widgets/toasts
 import widgets/tooltips
 import ./rules/acceptance
 import ./state
-import ./views/commands { CurveButtons, ExportButton, HistoryButtons }
+import ./views/commands { CurveButtons, ExportButtons, HistoryButtons }
 import ./views/chart { Chart }
 import ./views/buildings { Buildings }
 import ./views/losses { Losses }
@@ -25,8 +25,19 @@ claim before commands.download_curve(text) {
   }
 }
 
+// The same goes for its eight points.
+claim before commands.download_eight_points(text) {
+  any acceptance.eight_point_file(heated, followed, margin) returned some(file) {
+    file == text
+      and heated == state.buildings
+      and followed == state.shown_curve
+      and margin == state.margin
+  }
+}
+
 claim never uses Files.download except [
   commands.download_curve,
+  commands.download_eight_points,
   sheet_buttons.download_buildings,
   work_list.download_work,
 ]
@@ -40,7 +51,7 @@ view Page() {
           "Cooler water loses less heat on its way. Drag the curve down until someone gets cold."
         </p>
       </hgroup>
-      <div class="row"><HistoryButtons/><ExportButton/></div>
+      <div class="row"><HistoryButtons/><ExportButtons/></div>
     </header>
     if state.is_save_unreadable {
       <p class="alert warning" role="alert">

@@ -55,6 +55,7 @@ test "no control acts on a plan that's out of date, and the tab says so and catc
     "Redo",
     "Take it back",
     "Export curve",
+    "Export 8 points",
   )
   tab.click(control)
   expect saved_plan(tab) == sample.district and tab.downloads().is_empty()

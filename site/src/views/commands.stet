@@ -2,8 +2,10 @@
 import browser
 import icons { Icon }
 import widgets/shortcuts { Command }
+import widgets/toasts
 import ../rules/acceptance
 import ../state
+import ./words
 
 type Shortcut = undo | redo | cancel
 
@@ -34,22 +36,57 @@ pub view HistoryButtons() {
 
 fn download_curve(text: Str) { Files.download(File([text], "heating-curve.csv")) }
 
-pub view ExportButton() {
-  fn download() {
-    if state.was_out_of_date() { return }
-    download_curve(
-      acceptance.export_file(state.buildings, state.shown_curve, state.margin) else return
-    )
-  }
+fn download_eight_points(text: Str) { Files.download(File([text], "heating-curve-8.csv")) }
 
-  <button
-    class="primary"
-    disabled={not state.is_accepted}
-    data-tip={if state.is_accepted { none } else { "Only an accepted curve can be exported." }}
-    on.click={download()}
-  >
-    <Icon name={icons.download}/>"Export curve"
-  </button>
+pub view ExportButtons() {
+  live why_not = if state.is_accepted { none } else { "Only an accepted curve can be exported." }
+
+  <div class="row">
+    <button
+      class="primary"
+      disabled={not state.is_accepted}
+      data-tip={@why_not}
+      on.click={export_curve()}
+    >
+      <Icon name={icons.download}/>"Export curve"
+    </button>
+    <button
+      style.border="1px solid var(--muted-foreground)"
+      disabled={not state.is_accepted}
+      data-tip={@why_not}
+      on.click={export_eight_points()}
+    >
+      <Icon name={icons.download}/>"Export 8 points"
+    </button>
+  </div>
+}
+
+fn export_curve() {
+  if state.was_out_of_date() { return }
+  download_curve(
+    acceptance.export_file(state.buildings, state.shown_curve, state.margin) else return
+  )
+}
+
+fn export_eight_points() {
+  if state.was_out_of_date() { return }
+  match acceptance.eight_point_file(state.buildings, state.shown_curve, state.margin) {
+    some(text) => download_eight_points(text)
+    none => explain_cold_lines()
+  }
+}
+
+// The verdict still says "Accepted", and a disabled button's tip is out of reach of a finger or a
+// key. So the button stays enabled, and this is its answer.
+fn explain_cold_lines() {
+  checked = acceptance.check(state.buildings, state.shown_curve.in_eight_points(), state.margin)
+  who = words.listed(checked.cold.map(building => building.name))
+  when = words.all_spans(checked.short_degrees)
+  toasts.show(
+    "The 8 points weren’t exported. The controller’s straight lines between them would be too cool for {who} at {when}. Raise your curve at the nearest of the 8, or press “All +1°”, and try again.",
+    kind: :error,
+    duration: 20s,
+  )
 }
 
 pub view CurveButtons() {

@@ -1,5 +1,5 @@
-import test_tabs
-import ../helpers { open_network }
+import test_tabs { BrowserTab, css, open_tab }
+import ../helpers { messages, open_lines, open_network, verdict }
 import ../rules/curve { Curve }
 
 with test_tabs
@@ -32,4 +32,113 @@ test "a curve can't be exported while it's too cool, or has no buildings to be c
 
 test "with no buildings, the curve can't be dropped" {
   expect open_network(buildings: []).is_disabled("Drop to lowest")
+}
+
+const export_buttons: List<Text> = ["Export curve", "Export 8 points"]
+
+// Presses the button, and gives the text of the one file that it downloads.
+fn exported(tab: BrowserTab, button: Str) -> Text {
+  earlier = tab.downloads().size
+  tab.click(button)
+  expect tab.downloads().size == earlier + 1
+  tab.downloads()[earlier].body.utf8_lossy()
+}
+
+fn short_file(supplies: [Int; 8]) -> Text {
+  rows = List.filled_by(8, i => "{i * 5 - 20},{supplies[i]}\n")
+  "outdoor_c,supply_c\n{rows.join("")}"
+}
+
+fn enter(tab: BrowserTab, field: Str, number: Int) {
+  tab.type(field, "{number}")
+  tab.press("enter")
+}
+
+fn send(tab: BrowserTab, supply: Int, outdoor: Int) {
+  tab.type("Outdoor temperature", "{outdoor}")
+  enter(tab, "Supply to send", supply)
+}
+
+test "the sample's eight points are exported, and that changes nothing" {
+  tab = open_tab("/")
+  (full, saved) = (exported(tab, "Export curve"), tab.stored(:local, "heating-plan"))
+  expect exported(tab, "Export 8 points")
+    == "outdoor_c,supply_c\n-20,115\n-15,107\n-10,99\n-5,91\n0,83\n5,77\n10,72\n15,70\n"
+  expect tab.downloads()[1].name == "heating-curve-8.csv" and messages(tab).is_empty()
+  expect tab.is_disabled("Undo") and tab.stored(:local, "heating-plan") == saved
+  expect exported(tab, "Export curve") == full and full.lines().size == 37
+}
+
+test "the eight points are what the plant sends, whatever the margin" {
+  tab = open_tab("/")
+  for _ in 0..3 { tab.click("All −1°") }
+  enter(tab, "Cooling on the way", 3)
+  expect exported(tab, "Export 8 points") == short_file([112, 104, 96, 88, 80, 74, 69, 67])
+}
+
+test "a point at a fifth degree is exported, and one Undo goes back past the export" {
+  tab = open_tab("/")
+  send(tab, 100, outdoor: -5)
+  expect exported(tab, "Export 8 points") == short_file([115, 107, 99, 100, 85, 77, 72, 70])
+  tab.click("Undo")
+  expect exported(tab, "Export 8 points") == short_file([115, 107, 99, 91, 83, 77, 72, 70])
+}
+
+test "a point between the fifth degrees gets a row only in the full export" {
+  tab = open_tab("/")
+  send(tab, 110, outdoor: -8)
+  expect exported(tab, "Export 8 points") == short_file([115, 107, 108, 91, 83, 77, 72, 70])
+  expect exported(tab, "Export curve").contains("\n-8,110\n")
+}
+
+test "both exports are disabled while the curve isn't accepted, and each says why" {
+  (tab, button) = (open_tab("/"), export_buttons[each(0..2)])
+  reason = "Only an accepted curve can be exported."
+  send(tab, 60, outdoor: -5)
+  expect tab.is_disabled(button) and tab.attribute(button, "data-tip") == reason
+  tab.click("Undo")
+  expect not tab.is_disabled(button) and tab.attribute(button, "data-tip") is none
+  tab.click("Remove all buildings")
+  expect tab.is_disabled(button) and tab.attribute(button, "data-tip") == reason
+}
+
+test "the eight points stop at the plant's hottest water" {
+  tab = open_tab("/")
+  open_lines(tab, ["Hall,100,400,10"])
+  for _ in 0..10 { tab.click("All +1°") }
+  expect exported(tab, "Export 8 points") == short_file([120, 116, 109, 101, 93, 87, 82, 80])
+}
+
+test "eight points whose lines would leave someone cold are refused, until the curve is raised" {
+  (tab, margin) = (open_tab("/"), each(0, 3))
+  enter(tab, "Cooling on the way", margin)
+  tab.click("Drop to lowest")
+  saved = tab.stored(:local, "heating-plan")
+  tab.click("Export 8 points")
+  expect tab.downloads().is_empty() and tab.stored(:local, "heating-plan") == saved
+  [notice] = messages(tab) else panic("there's one notice")
+  expect notice.contains(
+    "too cool for Old School, Mill Flats and Care Home at −14 °C, −9 to −8 °C, 2 to 4 °C, 6 °C, 8 °C, 12 °C and 14 °C."
+  )
+  expect verdict(tab)[0] == "Accepted" and exported(tab, "Export curve").lines().size == 37
+
+  tab.click("All +1°")
+  expect exported(tab, "Export 8 points")
+    == if margin == 0 {
+      short_file([107, 97, 86, 75, 65, 56, 49, 41])
+    } else {
+      short_file([110, 100, 89, 78, 68, 59, 52, 44])
+    }
+}
+
+test "on a phone, both exports are side by side, whole, and can be pressed" {
+  tab = open_tab("/")
+  tab.resize(360, 740)
+  expect not tab.overflows_horizontally(css("html"))
+  expect tab.bounding_box("Export curve").y == tab.bounding_box("Export 8 points").y
+  for button in export_buttons {
+    box = tab.bounding_box(button)
+    expect box.x >= 0.0 and box.x + box.width <= 360.0 and not tab.overflows_horizontally(button)
+    expect exported(tab, button).starts_with("outdoor_c,supply_c\n-20,115\n")
+  }
 }

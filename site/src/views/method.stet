@@ -16,6 +16,9 @@ pub view Method() {
       <p>
         "The curve is checked and exported at every whole degree from −20 to 15 °C. Between your points, the supply is rounded down to a whole degree before it’s checked."
       </p>
+      <p>
+        "“Export 8 points” gives just every fifth degree. The controller follows straight lines between those, so they have to keep every building warm too."
+      </p>
     </div>
     <div>
       <h2>"How it’s worked out"</h2>
