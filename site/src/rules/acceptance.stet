@@ -121,13 +121,52 @@ pub fn export_file(buildings: [Building], curve: Curve, margin: Margin) -> Text?
 // The curve's point for every fifth degree. The controller draws its own lines between them, which
 // can be too cool even where the curve isn't. So there are none unless both are accepted.
 pub fn accepted_eight_points(buildings: [Building], curve: Curve, margin: Margin) -> List<Point>? {
+  claim (result is not none)
+    == (not buildings.is_empty()
+      and heats_all(buildings, curve, margin)
+      and heats_all(buildings, curve.in_eight_points(), margin))
+
+  claim if result is some(points) {
+    points.size == 8 and every i, point in points {
+      point.outdoor == i * 5 - 20 and point.supply == curve.supply_at(point.outdoor)
+    }
+  }
+
+  // Whatever the curve was, a controller that's given these points leaves no building cold, at them
+  // or between them.
+  claim if result is some(points) {
+    every i in 1..points.size {
+      every outdoor in points[i - 1].outdoor..=points[i].outdoor {
+        all_get_enough_heat(
+          buildings,
+          outdoor,
+          controller_sends(points[i - 1], points[i], outdoor),
+          margin,
+        )
+      }
+    }
+  }
+
   followed = curve.in_eight_points()
   if not check(buildings, curve, margin).is_accepted { return none }
   if not check(buildings, followed, margin).is_accepted { return none }
   followed.points
 }
 
+// The straight line between two points that are five degrees apart, rounded down.
+pub spec fn controller_sends(left: Point, right: Point, outdoor: Int) -> Int {
+  (left.supply * (right.outdoor - outdoor) + right.supply * (outdoor - left.outdoor)).floor_div(5)
+}
+
 pub fn eight_point_file(buildings: [Building], curve: Curve, margin: Margin) -> Text? {
+  claim never panics
+  claim terminates
+  claim match accepted_eight_points(buildings, curve, margin) {
+    some(points) =>
+      result is some(text) and text.bytes == "outdoor_c,supply_c\n".bytes + rows(points)
+    none => result is none
+  }
+
   write_points(try accepted_eight_points(buildings, curve, margin))
 }
 

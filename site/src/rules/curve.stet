@@ -110,6 +110,12 @@ pub fn Curve.shifted(self, degrees: i8) -> Curve {
 // The curve that the plant's controller follows, when it's given this one's supply at every fifth
 // degree. Between those it may be cooler than this one, or warmer.
 pub fn Curve.in_eight_points(self) -> Curve {
+  claim never panics
+  claim terminates
+  claim result.points.size == 8 and every i, point in result.points {
+    point.outdoor == i * 5 - 20 and point.supply == @supply_at(point.outdoor)
+  }
+
   Curve { points: fifth_degrees.map(outdoor => Point { outdoor, supply: @supply_at(outdoor) }) }
 }
 
