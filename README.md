@@ -142,10 +142,14 @@ degree. A supply is what the plant sends, and each building is judged by the wat
   on the drawn line, or less than a degree under it. Adding, moving or removing a point changes no
   other point, and a shift moves them all as far as the plant can go.
 - **The export.** There's a file exactly when the check accepts the curve. It has that curve's whole
-  degree for each checked degree, and every building gets enough heat at each. The page downloads
-  in just three places: Save CSV, Save work list and Export curve. Export curve is only ever given
-  that file, for the operator's curve, the plan's margin and all of its buildings as they are, so
-  work that's only listed counts for nothing there.
+  degree for each checked degree, and every building gets enough heat at each.
+- **The eight points.** There's a file exactly when the check accepts both the curve and the lines
+  through its supply at every fifth degree. It has just those eight supplies, in order, each a whole
+  degree from 30 to 120 °C. A controller that follows straight lines between them, rounded down, gives
+  every building enough heat at every checked degree.
+- **The page downloads** in just four places: Save CSV, Save work list, Export curve and Export 8
+  points. Each export is only ever given its own file, for the operator's curve, the plan's margin and
+  all of its buildings as they are, so work that's only listed counts for nothing there.
 - **Return water** is never warmer than the water that reaches the buildings, for each of them, warm
   or cold, and for the mix that gets back to the plant.
 - **A warm building** gets its demand from the least flow that will do, which is within its maximum.
@@ -180,9 +184,9 @@ degree. A supply is what the plant sends, and each building is judged by the wat
   sample's points. Neither changes the margin, your curve or the other settings.
 - **The points that are labeled** are at least three degrees apart, and include the selected one.
 
-Solving a building, moving the curve's points, the check, the export, the lowest curve, the ranking,
+Solving a building, moving the curve's points, the check, both exports, the lowest curve, the ranking,
 and listing and doing the work are also proved to end without a panic. The other proofs are about
-calls that return. The one about downloads rests on Stet's experimental model of a page, and all of
+calls that return. Those about downloads rest on Stet's experimental model of a page, and all of
 them trust its libraries.
 
 These are **checked at run time:**
@@ -200,6 +204,8 @@ These are **only tested:**
   the work list, among its ways and in the street.
 - How long a pick lasts, and the loss after the work.
 - Reading and writing the buildings' CSV, writing the work list, and the words of each refusal.
+- That exporting changes nothing in the plan, when its buttons are disabled, and that the notice for
+  eight points that are refused names the right buildings and degrees.
 - That three degrees of the chart are room enough for a label.
 - All that the page draws and does, including undo, and how figures are rounded for show. The proofs
   stop at the rules and the export, so it's tests that show that the page gives the other rules the
