@@ -134,22 +134,24 @@ Hot tap water, heat exchangers, wind and pumping are left out, so a real network
 These are **proved** for every building, curve and margin that can be entered. They're about the model
 above, with heat in whole watts, flow in whole liters an hour, and temperatures in hundredths of a
 degree. A supply is what the plant sends, and each building is judged by the water that reaches it.
+Apart from the downloads, the proofs cover the calculations. That the page gives them what you
+entered, and shows their answers, is only tested.
 
 - **The check** accepts a curve exactly when there's a building, and every building gets enough heat
   at every checked degree. It lists just the degrees that are too cool, the buildings that go cold,
   and those that even 120 °C can't heat.
 - **The supply that's checked** is the dragged point's where there is one. Between two points it's
   on the drawn line, or less than a degree under it. Adding, moving or removing a point changes no
-  other point, and a shift moves them all as far as the plant can go.
-- **The export.** There's a file exactly when the check accepts the curve. It has that curve's whole
-  degree for each checked degree, and every building gets enough heat at each.
+  other point. "All +1°" and "All −1°" move every point by a degree, but never past 30 or 120 °C.
+- **The export.** There's a file exactly when the check accepts the curve. It has that curve's supply,
+  in whole degrees, for each of the 36 outdoor degrees, and every building gets enough heat at each.
 - **The eight points.** There's a file exactly when the check accepts both the curve and the lines
   through its supply at every fifth degree. It has just those eight supplies, in order, each a whole
   degree from 30 to 120 °C. A controller that follows straight lines between them, rounded down, gives
   every building enough heat at every checked degree.
 - **The page downloads** in just four places: Save CSV, Save work list, Export curve and Export 8
-  points. Each export is only ever given its own file, for the operator's curve, the plan's margin and
-  all of its buildings as they are, so work that's only listed counts for nothing there.
+  points. Each export is made from your curve, and checked with the plan's margin and all of its
+  buildings as they are, so work that's only listed counts for nothing there.
 - **Return water** is never warmer than the water that reaches the buildings, for each of them, warm
   or cold, and for the mix that gets back to the plant.
 - **A warm building** gets its demand from the least flow that will do, which is within its maximum.
@@ -157,31 +159,33 @@ degree. A supply is what the plant sends, and each building is judged by the wat
 - **The mains** carry the sum of every building's flow, warm or cold. Their return is the mean by
   flow, rounded up. What the two pipes lose at each degree is right to within a milliwatt.
 - **The lowest workable supply.** At each degree, every supply from it up heats every building, and
-  no lower one does. The lowest curve sends exactly those supplies. It exists whenever some curve
-  heats every building, and it's nowhere above such a curve.
+  no lower one that the plant can send does. The lowest curve sends exactly those supplies. It exists
+  whenever some curve heats every building, and it's nowhere above such a curve.
 - **The building that sets the limit** is cold a degree below it, or at 120 °C if nothing works. No
-  other needs hotter water, even where several need more than 120 °C. Each stretch of the strip
-  covers only degrees that its building sets, and every such degree is in one stretch.
-- **The upgrades.** A building is listed exactly when enlarging its radiators alone lowers the curve
-  somewhere or makes a degree workable, and it's listed once. Each upgrade's curve, workable degrees,
-  total drop and largest drop are right, and the list is in their order. Making one changes only
-  that building's radiators, and never leaves anyone cold at a supply that worked.
+  other needs hotter water, even where several need more than 120 °C. The "Limit set by" strip gives
+  each building just the degrees at which it sets the limit.
+- **The upgrades.** A building is listed, once, exactly when enlarging its radiators alone by the
+  chosen share lowers the lowest curve somewhere or makes a degree workable. Each upgrade's curve,
+  workable degrees, total drop and largest drop are right. The most degrees made workable comes first,
+  and then the greatest total drop. Making one changes only that building's radiators, and never
+  leaves anyone cold at a supply that worked.
 - **The work list** has each building that the curve leaves cold, once, and no other. Raising the
   whole curve by its degrees short would keep it warm, and one degree less wouldn't. Those beyond help
   come first, and then the most degrees short. A building is beyond help exactly when both limits
   leave it cold at some degree, and just those degrees are given.
 - **Each way that's offered** keeps its building warm at every checked degree, and no fewer steps
-  would. A way is withheld only if no size within the limits does it. Both is rounded up to each
-  step, and stops at each limit.
+  would. A step is 0.1 kW, 0.01 m³/h or, for "Both", one percent. A way is withheld only if it can't
+  do it within the limits. "Both" rounds each size up, and stops it at its limit.
 - **The way that a row is on** is its pick if that's offered, and otherwise one that grows least. The
   totals add up just what those ways add.
 - **Doing the work** is possible exactly when no building is beyond help. Whatever was picked, the
   curve then heats every building. Each cold building gets the way that its row is on, which changes
   only its radiators and flow and makes neither smaller. No other building changes.
-- **The order for a long street** has every building, and none needs hotter water than the one before.
+- **A street of more than seven** has every building, and none needs hotter water than the one before.
 - **Saving or removing a building** loses no other, and a new one gets an id that's unused.
-- **Replacing the list, or removing its last building,** drops today's curve exactly when it has the
-  sample's points. Neither changes the margin, your curve or the other settings.
+- **Opening a CSV file, or removing every building,** drops today's curve exactly when it has the
+  sample's points. Neither changes the margin, your curve or the other settings. Load the sample is
+  different: it replaces all of those.
 - **The points that are labeled** are at least three degrees apart, and include the selected one.
 
 Solving a building, moving the curve's points, the check, both exports, the lowest curve, the ranking,
@@ -207,11 +211,13 @@ These are **only tested:**
 - That exporting changes nothing in the plan, when its buttons are disabled, and that the notice for
   eight points that are refused names the right buildings and degrees.
 - That three degrees of the chart are room enough for a label.
-- All that the page draws and does, including undo, and how figures are rounded for show. The proofs
-  stop at the rules and the export, so it's tests that show that the page gives the other rules the
-  buildings, curve, margin, picks and degree that are on screen, turns a drag into the right point,
-  drops today's curve when a file is opened, reorders only a street of more than seven, saves the
-  buildings that the work gives, and puts the right text in each file that it downloads.
+- That what you type or drag gets into the plan, the margin included, and that the plan is saved. An
+  export is proved against the plan, whatever is in it.
+- That each control uses the right rule, on the buildings, curve, margin, picks and degree that are on
+  screen, and keeps its answer. That includes the building's form, Open CSV and Do the work.
+- The last step of each download, which hands its text to the browser.
+- All else that the page draws and does, including Undo, when the street is reordered, and how
+  figures are rounded for show.
 
 ## The code
 
