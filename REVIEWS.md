@@ -63,3 +63,77 @@ All of it was on the built site, in Chromium.
   a supply half typed, a table that shrinks under its page, two tabs, full storage and damaged saves.
   With 36 points, no labels overlapped at seven widths from 360 to 1400 px.
 - **Size.** The slowest step took 1 s with 200 buildings, 7 s with 2,000 and 29 s with 10,000.
+
+## 2027-01-09, a second look, at 01954ca
+
+Four small bugs, all in the page. None gave a wrong verdict, or a file that leaves a building cold.
+The code hasn't changed since the review above, so its bug is still open, and is worse than these.
+
+### The bugs
+
+Each starts from the sample, in Chromium at 1400 × 900.
+
+**1. After a margin is typed, the next press can be lost, and "Do the work" takes the button's place.**
+
+- **Input.** Press "Drop to lowest". Scroll to the foot of the page, and type 3 in "Cooling on the
+  way", without Enter. Press "Add a building".
+- **Right answer.** The margin is entered and the form opens, since that's the button that was pressed.
+- **What it did.** The margin was entered, but no form opened. The work list appeared during the press
+  and moved the buildings down some 320 px, which left "Do the work" under the pointer. A second press
+  there, a second later, enlarged three buildings. That has a notice, and can be undone.
+- **It also happens** by touch, and to Save CSV, Open CSV, Remove and Load the sample. Save CSV gave no
+  file and no notice. It worked when Enter was pressed first, or when the margin left nobody cold.
+
+**2. Alt+←, the browser's key for Back, lowers the curve and saves it.**
+
+- **Input.** Click the point at −20 °C, which is at 115, and press Alt+←.
+- **Right answer.** The curve stays as it is. README.md gives a point the arrow keys, and this is the
+  browser's own shortcut.
+- **What it did.** The page canceled the key, and moved the point to 114 with no notice. After a reload
+  it was still there, with nothing to undo, and the export had `-20,114`.
+
+**3. "Take it back" sends you to an Undo that's disabled.**
+
+- **Input.** With two tabs open, remove Library in the first, and press "All +1°" in the second. Go
+  back to the first while its notice is up, and press "Take it back".
+- **Right answer.** It says that the removal can't be taken back. README.md has another tab's change
+  end the history.
+- **What it did.** It said "The plan has changed since then. Use Undo to step back." Undo was disabled.
+
+**4. Editing a building's demand can change its name.**
+
+- **Input.** Open a file with the row `"Old↵School",420,560,5.2,18`, where ↵ is a line break, as in a
+  spreadsheet's cell of two lines. Edit it, change only the demand, and save.
+- **Right answer.** The name is still two words, since it wasn't touched.
+- **What it did.** It was saved as `OldSchool`.
+
+### For the owner to decide
+
+1. **Page Down can move the curve when you meant to scroll.** Press the chart well under the point at
+   −6 °C, to see that day's street. That selects the point too, and two presses of Page Down take it
+   from 93 to 83, still "Accepted". After a press one column over, the same key scrolls. Neither the
+   page nor README.md mentions Page Up or Page Down.
+2. **A refused margin doesn't stop the export that it was typed for.** Press "Drop to lowest", type 2.5
+   as the margin, and press "Export curve" without Enter. A notice refuses the 2.5, but the same press
+   downloads `-20,106`, checked with no margin. With 3, there's no file.
+3. **A held arrow key runs on in a large district.** After "Drop to lowest", a second's worth of
+   repeats, 30 in all, took 4 s with 200 buildings, 8 s with 500 and 26 s with 2,000. A step of a drag
+   took 0.1, 0.25 and 0.6 s.
+
+### What was tried
+
+All of it was on the built site, in headless Chromium. The rules that the first review compared with
+a model weren't compared again.
+
+- **Random sessions,** 1,200 steps in all, of edits, drags, picks, upgrades, sorting, Undo and Redo.
+  After each step the history, the fields and the points agreed with the saved plan, and each radio
+  button with its row's way. The table's flows and returns, and the street's rooms and valves, agreed
+  with a model in floats. Undo goes back just 200 steps.
+- **Coming and going.** Back, with and without the browser's page cache and another tab's change,
+  Back from "See the work", and storage that's blocked or cleared.
+- **Entries.** The settings and an unchanged form in ten locales, sorting by every column, and 15 odd
+  names, which were refused or came back the same through Save CSV. A dozen more files, such as with a
+  blank room or a row of totals. No figure was misread.
+- **Hands.** Keys, the wheel and the right button during a drag, two fingers at once, taps on a slowed
+  phone, and drags in short, scrolled windows. Ctrl+Z in the form, on a slider, a select and a radio
+  button left the margin alone.
