@@ -37,6 +37,11 @@ pub fn messages(tab: BrowserTab) -> List<Text> { tab.texts(css(".toast, #notices
 // The points of the line that's drawn, with each supply negated.
 pub fn drawn_curve(tab: BrowserTab) -> Text? { tab.attribute(css("polyline.supply"), "points") }
 
+pub fn enter(tab: BrowserTab, field: Str, entry: Str) {
+  tab.type(field, entry)
+  tab.press("enter")
+}
+
 pub fn open_file(tab: BrowserTab, text: Str) {
   tab.add_file("list.csv", "text/csv", text.bytes)
   tab.type(css("input[type=file]"), "list.csv")

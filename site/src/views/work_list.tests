@@ -1,6 +1,6 @@
 import json
 import test_tabs { BrowserTab, css, open_tab, wait }
-import ../helpers { cells, fill_in, messages, open_lines, open_network, verdict }
+import ../helpers { cells, enter, fill_in, messages, open_lines, open_network, verdict }
 import ../rules/building { Building, Kilowatts }
 import ../rules/curve { Curve }
 import ../rules/examples { five_lower, textbook }
@@ -16,11 +16,6 @@ fn open_five_lower() -> BrowserTab {
     today: sample.as_run,
     pipes: sample.district.pipes,
   )
-}
-
-fn enter(tab: BrowserTab, field: Str, entry: Str) {
-  tab.type(field, entry)
-  tab.press("enter")
 }
 
 fn names(tab: BrowserTab) -> List<Text> { tab.texts(css(".work .building strong")) }
