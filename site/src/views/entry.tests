@@ -1,11 +1,19 @@
+import random
 import test_tabs { BrowserTab, css, open_tab }
-import ../helpers { enter, verdict }
+import ../helpers { enter, fill_in, verdict }
 
 with test_tabs
 
 const supply_field = "Supply to send"
 const route_field = "Route length, m"
 const margin_field = "Cooling on the way"
+
+const all_fields: List<Text> = [
+  supply_field,
+  route_field,
+  "Loss from each pipe, W/m·K",
+  margin_field,
+]
 
 // Asking for a box moves the test to Chromium, whose own undo and layout are what's at stake here.
 fn open_sample() -> BrowserTab {
@@ -43,4 +51,67 @@ test "Ctrl+Z doesn't splice old typing into a setting that the page has put back
   for key in ["backspace", "enter", "control+z"] { tab.press(key) }
   tab.click(css("h1"))
   expect tab.value(route_field) == "6500"
+}
+
+fn values(tab: BrowserTab) -> List<Text> { all_fields.map(field => tab.value(field)) }
+
+test "wherever the cursor is, the keys take back that field's typing or step through the changes" {
+  set_time_limit(120s)
+  tab = open_sample()
+  var rng = random.new(each(1, 2, 3)), history: List<List<Text>> = [values(tab)], now = 0
+  for _ in 0..30 {
+    at = rng.below(all_fields.size)
+    field = all_fields[at]
+    entry = [["70", "99"], ["9000", "12"], ["0.55", "1.25"], ["3", "1"]][at][rng.below(2)]
+    match rng.below(7) {
+      0 | 1 if entry != history[now][at] => {
+        enter(tab, field, entry)
+        history.truncate(now + 1)
+        history.push(history[now])
+        now += 1
+        history[now][at] = entry
+      }
+      2 => enter(tab, field, "")
+      3 => {
+        tab.type(field, "7")
+        for _ in 0..3 { tab.press("control+z") }
+        expect values(tab) == history[now]
+        for _ in 0..3 { tab.press("control+shift+z") }
+        expect tab.value(field) == "7"
+        for _ in 0..3 { tab.press("control+z") }
+      }
+      4 => {
+        tab.press_in(field, "control+z")
+        now = max(now - 1, 0)
+      }
+      5 => {
+        tab.press_in(field, "control+shift+z")
+        now = min(now + 1, history.size - 1)
+      }
+      // This is the browser's other key for redoing, which the page doesn't have.
+      else => tab.press_in([field, "All +1°"][rng.below(2)], "control+y")
+    }
+
+    expect values(tab) == history[now]
+    tab.click(css("h1"))
+    expect values(tab) == history[now]
+  }
+
+  tab.reload()
+  expect values(tab) == history[now]
+}
+
+test "in a building's form, the keys reach only the field that has the cursor" {
+  tab = open_sample()
+  enter(tab, margin_field, "3")
+  tab.click("Add a building")
+  fill_in(tab, ["Depot", "50"])
+  (name, demand) = (css("[name=name]"), css("[name=demand]"))
+  for (key, left) in [("control+z", ""), ("control+shift+z", "50")] {
+    for _ in 0..8 { tab.press(key) }
+    expect tab.is_focused(demand) and (tab.value(name), tab.value(demand)) == ("Depot", left)
+  }
+
+  tab.click("Cancel")
+  expect tab.value(margin_field) == "3"
 }
