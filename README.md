@@ -66,6 +66,10 @@ The last 200 changes can be undone, until the page is reloaded or another tab ch
 that has missed another's change catches up at the next change, export or saved work list, and asks you
 to try again.
 
+Ctrl+Z and Ctrl+Shift+Z do what Undo and Redo do, even with the cursor in "Send" or a setting. But
+once you type there, and until you enter that or leave the field, they only take back that typing and
+put it back. In a building's form, they only work on the latest typing, and only from its own field.
+
 A CSV file of buildings has the columns that Save CSV writes. It may leave out `room_c`, for rooms at
 20 °C, but only if it has no other column that could be meant for it. Between semicolons, tabs or
 bars, its figures may have a decimal comma, and one such as 1.500 or 1,500 is refused, since it could

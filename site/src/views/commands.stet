@@ -5,6 +5,7 @@ import widgets/shortcuts { Command }
 import widgets/toasts
 import ../rules/acceptance
 import ../state
+import ./entry
 import ./words
 
 type Shortcut = undo | redo | cancel
@@ -17,8 +18,10 @@ const keys: List<Command<Shortcut>> = [
 
 var listener = shortcuts.Listener()
 
+// A field keeps the keys for undoing only while it has typing of its own to take back.
 pub fn press(event: KeyEvent) {
-  match @listener.press(event, keys) else return {
+  in_text_field = event.in_text_field and entry.is_typing
+  match @listener.press(KeyEvent { ..event, in_text_field }, keys) else return {
     :undo => state.undo_change()
     :redo => state.redo_change()
     :cancel => state.cancel_drag()

@@ -1,5 +1,9 @@
 // Looks after a field for a number that takes effect as soon as it's entered.
+import browser
 import widgets/toasts
+
+// Whether the field that has the cursor has been typed in since it was last entered or left.
+pub var is_typing = false
 
 // Outside a form, Stet only says that an entry isn't valid. This shows `refusal` instead, which
 // says what to type. The field is its child, since Stet can't tie one to a generic type. It's tied
@@ -18,6 +22,7 @@ pub view Entry<T: Copy + Equal + Owned>(
   }
 
   fn enter() {
+    end_typing()
     entry = @typed
     @typed = current
     match entry {
@@ -26,5 +31,39 @@ pub view Entry<T: Copy + Equal + Owned>(
     }
   }
 
-  <span on.change={enter()}>children()</span>
+  // The browser's older steps were made on text that the page may have replaced since, and would
+  // be spliced into the new. So it only gets to go back as far as this typing's start.
+  fn limit_history(event: InputEvent) {
+    match event.input_type {
+      "historyUndo" if not @is_typing or @typed == current => event.prevent_default()
+      "historyRedo" if not @is_typing => event.prevent_default()
+      else => {}
+    }
+  }
+
+  <span
+    on.mount={element.on_beforeinput(event => limit_history(event))}
+    on.input={@is_typing = true}
+    on.change={enter()}
+    on.focusout={@is_typing = false}
+  >
+    children()
+  </span>
+}
+
+// Placing the cursor where it is makes the browser begin a new step of its history. Otherwise the
+// keys before and after an Enter would be taken back together.
+fn end_typing() {
+  @is_typing = false
+  field = document.active_element?.as<HTMLInputElement>() else return
+  if field.selection_end is some(end) { field.set_selection_range(field.selection_start, end) }
+}
+
+// The browser has one history of typing for the whole page, and its latest step may be in any
+// field.
+task keep_history_to_the_cursor {
+  document.on_beforeinput(event => {
+    has_cursor = event.target?.as<Element>()?.matches(":focus") == true
+    if event.input_type.starts_with("history") and not has_cursor { event.prevent_default() }
+  })
 }

@@ -53,6 +53,13 @@ test "Ctrl+Z doesn't splice old typing into a setting that the page has put back
   expect tab.value(route_field) == "6500"
 }
 
+test "Ctrl+Z takes back typing only as far as what was last entered" {
+  tab = open_sample()
+  enter(tab, margin_field, "1")
+  for key in ["0", "control+z", "control+z"] { tab.press(key) }
+  expect tab.value(margin_field) == "1"
+}
+
 fn values(tab: BrowserTab) -> List<Text> { all_fields.map(field => tab.value(field)) }
 
 test "wherever the cursor is, the keys take back that field's typing or step through the changes" {
