@@ -1,4 +1,4 @@
-import test_tabs { BrowserTab, css }
+import test_tabs { BrowserTab, css, open_tab }
 import ../helpers { open_file, open_lines, open_network }
 
 with test_tabs
@@ -58,6 +58,18 @@ test "a heading that's misspelled is refused with its line, and the one that's w
   open_file(tab, "name,demand_kw,radiators_kw,max_flow_m3h,Room_C\nA,100,120,3,20\n")
   expect refusal(tab)
     == "Line 1 has no heading room_c, and column 5 is headed “Room_C”. Rename that column, or add one headed room_c. The headings are name, demand_kw, radiators_kw, max_flow_m3h and room_c."
+}
+
+test "between commas too, a figure that could be two numbers is refused" {
+  (row, cell, column) = each(
+    ("Tower,1.500,900,20,20", "1.500", "demand_kw"),
+    ("Tower,100,400,5.200,20", "5.200", "max_flow_m3h"),
+  )
+  tab = open_tab("/")
+  open_file(tab, "{header}\n{row}\n")
+  expect tab.count(css(".buildings .name")) == 7
+  expect refusal(tab)
+    .starts_with("Line 2 has “{cell}” in the column {column}. That could be two numbers")
 }
 
 const sound_row: List<Text> = ["Depot", "50", "60", "2", "18"]
