@@ -99,3 +99,45 @@ test "the work list guards a name as the list of buildings does" {
   jobs = work.jobs([Building { ..textbook, name, radiators: 99.9 }], Curve.straight(75, 75), 0)
   expect write_work(jobs, Map()).lines()[1] == line
 }
+
+test "a figure is refused just when it ends in a mark and three digits, whatever the separator" (
+  entered: Building,
+) {
+  separator = each(",", ";", "\t", "|")
+  mark = if separator == "," { "." } else { each(".", ",") }
+  building = Building { ..entered, id: 1, name: "Block 1.500" }
+  sound = [
+    building.name,
+    "{entered.demand}",
+    "{entered.radiators}",
+    "{entered.max_flow}",
+    "{entered.room}",
+  ]
+  for at, column in ["demand_kw", "radiators_kw", "max_flow_m3h", "room_c"] {
+    for places in 2..=4 {
+      // Only zeros are added, so that no figure is refused for being too fine.
+      var cells = sound[..1] + sound[1..].map(it => it.replace(".", mark))
+      (whole, decimals) = sound[at + 1].cut('.')
+      cells[at + 1] = "{whole}{mark}{(decimals else "").pad_end(places, '0')}"
+      text = sheet_of(cells, separator)
+      if places == 3 {
+        expect read(text) fails csv.RecordError { line: 2, column: refused, .. }
+          and refused == column
+      } else {
+        expect read(text) == [building]
+      }
+    }
+  }
+}
+
+test "nothing round such a figure gets it past the rule" {
+  separator = each(",", ";")
+  for extra in [" ", "\t", "\n", "\r\n", "\u{b}", "\u{c}", "\u{a0}", "\u{202f}", "'", "+"] {
+    for figure in ["{extra}1.500", "1.500{extra}"] {
+      expect read(sheet_of(["Tower", figure, "900", "20", "20"], separator)) fails csv.RecordError {
+        column: "demand_kw",
+        ..,
+      }
+    }
+  }
+}
