@@ -72,8 +72,9 @@ put it back. In a building's form, they only work on the latest typing, and only
 
 A CSV file of buildings has the columns that Save CSV writes. It may leave out `room_c`, for rooms at
 20 °C, but only if it has no other column that could be meant for it. Between semicolons, tabs or
-bars, its figures may have a decimal comma, and one such as 1.500 or 1,500 is refused, since it could
-be two numbers.
+bars, its figures may have a decimal comma. Whatever the separator, a figure that ends in a point or a
+comma and exactly three digits is refused, since it could be two numbers. That goes for a demand of
+1.500 or 1,500, and even a flow of 5.200, so write 1500, 1.5 or 5.2. Save CSV never writes one.
 
 A supply or a setting that's refused gives its range, and changes nothing. A CSV file that's refused
 says which line and column is wrong, and what's allowed there.

@@ -110,16 +110,16 @@ fn wrong_length(grid: Grid, line: Int) -> Text {
 
 // A figure can be within its range, and still be refused for its point or its comma.
 fn advice_on_mark(text: Str, separator: csv.Separator, figure: Str) -> Str {
+  if sheet.may_mark_thousands(figure) {
+    return "That could be two numbers, so leave out its mark for thousands or its third decimal."
+  }
+
   if separator == ',' {
     return if figure.has(',') {
       "Write it with a decimal point, and no mark for thousands."
     } else {
       ""
     }
-  }
-
-  if sheet.may_mark_thousands(figure) {
-    return "That could be two numbers, so leave out its mark for thousands or its third decimal."
   }
 
   mark = sheet.decimal_mark(text, separator) catch _ { return "" }

@@ -77,6 +77,9 @@ pub fn read(text: Str) -> List<Building> fails csv.ParseError | csv.RecordError 
   }
 
   lines = csv.decode<Line>(text, separator, options)
+
+  // Once it's a number, 1.500 can't be told from 1.5. So this looks at how each is written.
+  _ = figures(text, separator)
   List.filled_by(lines.size, i => Building {
     id: i + 1,
     name: lines[i].name,
@@ -96,12 +99,17 @@ fn has_spare_cells(text: Str, separator: csv.Separator) -> Bool {
 
 // Only the figures decide this, since a name may have a comma in it too.
 pub fn decimal_mark(text: Str, separator: csv.Separator) -> csv.DecimalMark {
-  options = csv.RecordOptions { allow_missing: ["room_c"], trim_cells: true }
-  has_comma = csv.decode<Figures>(text, separator, options).any(line => {
+  has_comma = figures(text, separator).any(line => {
     "{line.demand_kw}{line.radiators_kw}{line.max_flow_m3h}{line.room_c}".has(',')
   })
 
   if has_comma { :comma } else { :point }
+}
+
+// This fails at a figure that could be two numbers.
+fn figures(text: Str, separator: csv.Separator) -> List<Figures> {
+  options = csv.RecordOptions { allow_missing: ["room_c"], trim_cells: true }
+  csv.decode<Figures>(text, separator, options)
 }
 
 // 1.500 and 1,500 are each 1500 in some countries, and one and a half in others.
