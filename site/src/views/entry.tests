@@ -1,6 +1,6 @@
 import random
-import test_tabs { BrowserTab, css, open_tab }
-import ../helpers { enter, fill_in, verdict }
+import test_tabs { BrowserTab, css, open_tab, wait }
+import ../helpers { cells, enter, fill_in, verdict }
 
 with test_tabs
 
@@ -120,5 +120,45 @@ test "in a building's form, the keys reach only the field that has the cursor" {
   }
 
   tab.click("Cancel")
+  expect tab.value(margin_field) == "3"
+}
+
+// A person's press takes a while, and doesn't follow a button that moves.
+fn press_slowly(tab: BrowserTab, control: Str, is_finger: Bool = false) {
+  if is_finger { return tab.tap(control) }
+  tab.hover(control)
+  tab.pointer_down()
+  wait(200ms)
+  tab.pointer_up()
+}
+
+fn open_lowest_and_type(field: Str, entry: Str) -> BrowserTab {
+  tab = open_sample()
+  tab.click("Drop to lowest")
+  tab.type(field, entry)
+  tab
+}
+
+test "a press that enters a margin or a supply still opens the form, and enlarges nothing" {
+  (field, entry) = each((margin_field, "3"), (supply_field, "60"))
+  tab = open_lowest_and_type(field, entry)
+  radiators = cells(tab, 3)
+  press_slowly(tab, "Add a building")
+  expect tab.is_visible(css("dialog"))
+  tab.click("Cancel")
+  expect tab.value(field) == entry and verdict(tab)[0] == "Not accepted"
+  expect cells(tab, 3) == radiators and tab.is_focused("Add a building")
+}
+
+test "a press that enters a margin still saves the buildings or removes one" {
+  (tab, is_finger) = (open_lowest_and_type(margin_field, "3"), each(false, true))
+  if each(true, false) {
+    press_slowly(tab, "Save CSV", is_finger: is_finger)
+    expect tab.downloads().map(file => file.text().lines().size) == [8]
+  } else {
+    press_slowly(tab, "Remove Library", is_finger: is_finger)
+    expect cells(tab, 1).size == 6 and not cells(tab, 1).has("Library")
+  }
+
   expect tab.value(margin_field) == "3"
 }
