@@ -16,8 +16,8 @@ const all_fields: List<Text> = [
 ]
 
 // Asking for a box moves the test to Chromium, whose own undo and layout are what's at stake here.
-fn open_sample() -> BrowserTab {
-  tab = open_tab("/")
+fn open_sample(browser: Str = "tab") -> BrowserTab {
+  tab = open_tab("/", browser: browser)
   tab.resize(1400, 900)
   _ = tab.bounding_box(css("h1"))
   tab
@@ -161,4 +161,39 @@ test "a press that enters a margin still saves the buildings or removes one" {
   }
 
   expect tab.value(margin_field) == "3"
+}
+
+test "a press on any control does just what it would after Enter, however that moves the page" {
+  set_time_limit(120s)
+
+  // From a margin of 3 the work list grows or goes, and from 0 it comes. A refusal brings a notice.
+  (margin, entry, control) = each(
+    ("0", "3", "Load the sample"),
+    ("0", "3", "Edit Library"),
+    ("0", "3", "Export 8 points"),
+    ("0", "10", "Upgrade Care Home"),
+    ("0", "3", "Undo"),
+    ("0", "11", "Add a building"),
+    ("3", "0", "Remove all buildings"),
+    ("3", "0", "Do the work"),
+    ("3", "0", "Export curve"),
+    ("3", "10", "Do the work"),
+    ("3", "10", "Save work list"),
+    ("3", "10", "Both for Mill Flats"),
+    ("3", "10", "Radiators for Care Home"),
+    ("3", "10", css(".buildings th button", text: "Demand")),
+  )
+  (tab, model) = (open_sample(), open_sample(browser: "model"))
+  for it in [tab, model] {
+    it.click("Drop to lowest")
+    enter(it, margin_field, margin)
+    it.type(margin_field, entry)
+  }
+
+  model.press("enter")
+  if model.count(control) == 1 and model.is_enabled(control) { model.click(control) }
+  press_slowly(tab, control, is_finger: each(false, true))
+
+  expect tab.screen() == model.screen() and tab.downloads() == model.downloads()
+  expect tab.stored(:local, "heating-plan") == model.stored(:local, "heating-plan")
 }
