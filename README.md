@@ -76,8 +76,10 @@ bars, its figures may have a decimal comma. Whatever the separator, a figure tha
 comma and exactly three digits is refused, since it could be two numbers. That goes for a demand of
 1.500 or 1,500, and even a flow of 5.200, so write 1500, 1.5 or 5.2. Save CSV never writes one.
 
-A supply or a setting that's refused gives its range, and changes nothing. A CSV file that's refused
-says which line and column is wrong, and what's allowed there.
+A supply or a setting is entered when you press Enter or leave its field. If you leave by pressing a
+button, it's entered as you let go, and then the button does its job, unless that has disabled it.
+One that's refused gives its range, and changes nothing. A CSV file that's refused says which line
+and column is wrong, and what's allowed there.
 
 ## Work for this curve
 

@@ -67,3 +67,30 @@ task keep_history_to_the_cursor {
     if event.input_type.starts_with("history") and not has_cursor { event.prevent_default() }
   })
 }
+
+// An entry can move things, and the browser drops a press whose control has moved before it ends.
+// So the cursor stays in its field until the click, and leaves just before the control hears that.
+task enter_at_the_click {
+  document.on_mousedown(event => {
+    if @is_typing and pressed_control(event) is not none { event.prevent_default() }
+  }, capture: true)
+
+  document.on_click(event => {
+    if not @is_typing { return }
+    control = pressed_control(event) else return
+    document.active_element?.blur()
+    control.focus(focus_visible: false, prevent_scroll: true)
+  }, capture: true)
+
+  // The page has been drawn again by now, and the entry may have disabled the control.
+  document.on_click(event => {
+    if pressed_control(event)?.matches(":disabled") == true { event.stop_propagation() }
+  }, capture: true)
+}
+
+// A field, a slider and a select aren't counted, since they act as soon as they're pressed.
+fn pressed_control(event: Event) -> Element? {
+  target = try event.target?.as<Element>()
+  if target.matches("input:not([type=radio]), select") { return none }
+  target.closest("button, a, label:not(:focus-within)")
+}

@@ -191,8 +191,19 @@ test "a press on any control does just what it would after Enter, however that m
   }
 
   model.press("enter")
-  if model.count(control) == 1 and model.is_enabled(control) { model.click(control) }
-  press_slowly(tab, control, is_finger: each(false, true))
+
+  // A test's finger refuses to touch a control that's disabled.
+  is_finger = tab.is_enabled(control) and each(false, true)
+  if model.count(control) == 1 and model.is_enabled(control) {
+    press_slowly(model, control, is_finger: is_finger)
+  }
+
+  press_slowly(tab, control, is_finger: is_finger)
+
+  // A mouse that's left over an upgrade would draw its curve. Under the form, it can't be.
+  if not model.is_visible(css("dialog")) {
+    for it in [tab, model] { it.hover(css("h1")) }
+  }
 
   expect tab.screen() == model.screen() and tab.downloads() == model.downloads()
   expect tab.stored(:local, "heating-plan") == model.stored(:local, "heating-plan")
