@@ -131,6 +131,17 @@ test "eight points whose lines would leave someone cold are refused, until the c
     }
 }
 
+test "the notice that eight points weren't exported comes once, and stays until they are" {
+  tab = open_tab("/")
+  for control in ["Drop to lowest", "Export 8 points", "Export 8 points"] { tab.click(control) }
+  expect tab.downloads().is_empty()
+  expect messages(tab).map(it => it.starts_with("The 8 points weren’t exported")) == [true]
+  tab.click("All +1°")
+  expect messages(tab).size == 1
+  expect exported(tab, "Export 8 points") == short_file([107, 97, 86, 75, 65, 56, 49, 41])
+  expect messages(tab).is_empty()
+}
+
 test "on a phone, both exports are side by side, whole, and can be pressed" {
   tab = open_tab("/")
   tab.resize(360, 740)

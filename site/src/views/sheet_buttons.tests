@@ -1,5 +1,5 @@
 import test_tabs { BrowserTab, css, open_tab }
-import ../helpers { open_file, open_lines, open_network }
+import ../helpers { cells, messages, open_file, open_lines, open_network, verdict }
 
 with test_tabs
 
@@ -70,6 +70,20 @@ test "between commas too, a figure that could be two numbers is refused" {
   expect tab.count(css(".buildings .name")) == 7
   expect refusal(tab)
     .starts_with("Line 2 has “{cell}” in the column {column}. That could be two numbers")
+}
+
+test "only the latest refusal is up, and it goes when a file is opened" {
+  tab = open_tab("/")
+  for row in ["Tower,1.500,900,20,20", "Tower,100,400,5.200,20"] {
+    open_file(tab, "{header}\n{row}\n")
+  }
+
+  expect messages(tab).map(it => it.contains("wasn’t opened. Line 2 has “5.200”")) == [true]
+  open_file(tab, "{header}\nTower,1.50,900,5.25,20\n")
+  expect (cells(tab, 2)[0], cells(tab, 4)[0]) == ("1.5 kW", "5.25 m³/h")
+  expect messages(tab).map(it => it.starts_with("Opened 1 building")) == [true]
+  open_file(tab, "{header}\nTower,1500,900,20,20\n")
+  expect verdict(tab)[0] == "No curve can work"
 }
 
 const sound_row: List<Text> = ["Depot", "50", "60", "2", "18"]
