@@ -1,8 +1,11 @@
-import test_tabs { css, open_tab }
-import ./helpers { messages, open_network, verdict }
+import random
+import test_tabs { css, open_tab, wait }
+import ./helpers { messages, open_file, open_network, verdict }
 import ./rules/building { Building, Kilowatts }
 import ./rules/curve { Curve }
 import ./rules/examples { narrow_pipe, textbook }
+import ./rules/sample
+import ./rules/sheet
 
 with test_tabs
 
@@ -104,5 +107,48 @@ test "every field outside the form takes just the range that it gives for whatev
     expect messages(tab).is_empty()
     tab.reload()
     expect tab.value(field).to_float() == entry.to_float()
+  }
+}
+
+test "a refusal is up just while it's the latest try of its kind, for at most 20 seconds" {
+  set_time_limit(120s)
+  tab = open_tab("/")
+  tab.click("Drop to lowest")
+
+  // The Library sets no limit, so either file leaves the lowest curve as it is.
+  district = sheet.write(sample.district.buildings)
+  sound_files = [district, district.replace("Library", "Archive")]
+  bad_files = ["", "name,demand_kw,radiators_kw,max_flow_m3h\n", district.replace("150.0", "0")]
+
+  // The seconds that each refusal has left.
+  var rng = random.new(each(1, 2, 3)), eight_points = 0, file = 0, is_raised = false
+  for _ in 0..30 {
+    match rng.below(8) {
+      0 | 1 => {
+        tab.click("Export 8 points")
+        eight_points = if is_raised { 0 } else { 20 }
+      }
+      2 => tab.click("Export curve")
+      3 => {
+        tab.click(if is_raised { "All −1°" } else { "All +1°" })
+        is_raised = not is_raised
+      }
+      4 => {
+        open_file(tab, bad_files[rng.below(3)])
+        file = 20
+      }
+      5 => {
+        open_file(tab, sound_files[rng.below(2)])
+        file = 0
+      }
+      else => {
+        wait(8s)
+        eight_points -= 8
+        file -= 8
+      }
+    }
+
+    expect tab.count(css(".toast"), showing: "weren’t exported") == Int(eight_points > 0)
+    expect tab.count(css(".toast"), showing: "wasn’t opened") == Int(file > 0)
   }
 }
