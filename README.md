@@ -12,14 +12,6 @@ It's written in Stet, whose pages are experimental. It has only been tried in Ch
     stet prove          # proves the claims
     stet release        # writes the site to site/dist
 
-## An open question
-
-**Should "Export 8 points" raise a row, where it now refuses?** The controller draws its own lines
-between the eight points, and they can run under an accepted curve. After "Drop to lowest" in the
-sample, they'd leave three buildings cold, at ten outdoor degrees in all. SPEC.md says that exported
-points pass the same check as the curve, so the page then gives no file, and says why. It could raise
-rows until they pass, but they'd no longer be your curve's. In that example, one "All +1°" is enough.
-
 ## Two limits
 
 1. **The lowest curve is the aim, and it isn't always the one that loses least.** At its limit, a
@@ -54,7 +46,8 @@ rows until they pass, but they'd no longer be your curve's. In that example, one
    there. The plant's controller follows straight lines between them, rounded down, so those lines
    are checked too, at all 36 degrees and with the margin. They may be cooler than your curve. If
    they'd leave a building cold, pressing the button gives no file, and a notice says who and when.
-   Both buttons are disabled while your curve isn't accepted, and neither changes your plan.
+   No row is raised for you. Both buttons are disabled while your curve isn't accepted, and neither
+   changes your plan.
 
 Savings are measured from **today's curve**. Opening a CSV file or removing the last building drops it
 if it still has the sample's points, and any other stays. With none, nothing is drawn for today or
@@ -80,6 +73,9 @@ A supply or a setting is entered when you press Enter or leave its field. If you
 button, it's entered as you let go, and then the button does its job, unless that has disabled it.
 One that's refused gives its range, and changes nothing. A CSV file that's refused says which line
 and column is wrong, and what's allowed there.
+
+A notice that the 8 points weren't exported, or that a file wasn't opened, stays for 20 seconds, even
+while you mend the curve. It goes sooner once that has worked, and a newer refusal replaces it.
 
 ## Work for this curve
 

@@ -82,3 +82,6 @@ main, .stage, .side { display: grid; grid-template-columns: minmax(0, 1fr); gap:
 
 /* A notice may quote a long word from a file. */
 .toast { overflow-wrap: anywhere }
+
+/* setbacks.stet gives its notices a button that isn't for pressing. */
+.toast button:empty { display: none }

@@ -86,9 +86,11 @@ pub fn change(make_change: fn(edit Plan)) -> ignorable Bool {
 }
 
 // The same, and if it makes any difference, announces it with a button that takes it back.
-pub fn change_with_notice(message: Text, make_change: fn(edit Plan)) {
+pub fn change_with_notice(message: Text, make_change: fn(edit Plan)) -> ignorable Bool {
   before = copy @saved.value
-  if change(make_change) and @saved.value != before { offer_to_restore(before, message) }
+  if not change(make_change) { return false }
+  if @saved.value != before { offer_to_restore(before, message) }
+  true
 }
 
 pub fn set_curve(next: Curve) { change(it => it.curve = next) }

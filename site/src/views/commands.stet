@@ -2,10 +2,10 @@
 import browser
 import icons { Icon }
 import widgets/shortcuts { Command }
-import widgets/toasts
 import ../rules/acceptance
 import ../state
 import ./entry
+import ./setbacks
 import ./words
 
 type Shortcut = undo | redo | cancel
@@ -74,7 +74,10 @@ fn export_curve() {
 fn export_eight_points() {
   if state.was_out_of_date() { return }
   match acceptance.eight_point_file(state.buildings, state.shown_curve, state.margin) {
-    some(text) => download_eight_points(text)
+    some(text) => {
+      download_eight_points(text)
+      setbacks.withdraw(:eight_points)
+    }
     none => explain_cold_lines()
   }
 }
@@ -85,10 +88,9 @@ fn explain_cold_lines() {
   checked = acceptance.check(state.buildings, state.shown_curve.in_eight_points(), state.margin)
   who = words.listed(checked.cold.map(building => building.name))
   when = words.all_spans(checked.short_degrees)
-  toasts.show(
+  setbacks.show(
+    :eight_points,
     "The 8 points weren’t exported. The controller’s straight lines between them would be too cool for {who} at {when}. Raise your curve at the nearest of the 8, or press “All +1°”, and try again.",
-    kind: :error,
-    duration: 20s,
   )
 }
 

@@ -3,9 +3,11 @@ import browser
 import icons { Icon }
 import uploads
 import widgets/toasts
+import ../rules/building { Building }
 import ../rules/refusals
 import ../rules/sheet
 import ../state
+import ./setbacks
 
 pub view SheetButtons() {
   <uploads.FileButton
@@ -32,16 +34,24 @@ action open(file: File) {
     await Files.read_text(file) else return refuse("It isn’t UTF-8 text. Save it as CSV UTF-8.")
   buildings = refusals.read_sheet(text) catch refusal { return refuse(refusal.reason) }
   if buildings.is_empty() { return refuse("It has no buildings in it.") }
+  if take_in(buildings) { setbacks.withdraw(:file) }
+}
+
+// This returns false if the tab was out of date.
+fn take_in(buildings: List<Building>) -> Bool {
   if buildings != state.buildings {
-    state.change_with_notice(
+    return state.change_with_notice(
       "Opened {buildings.size.with_noun("building", "buildings")} in place of the old list.",
       it => it.replace_buildings(buildings),
     )
-  } else if state.change(it => it.replace_buildings(buildings)) {
+  }
+
+  is_taken = state.change(it => it.replace_buildings(buildings))
+  if is_taken {
     toasts.show("That file has the buildings that are already here.")
   }
+
+  is_taken
 }
 
-fn refuse(reason: Str) {
-  toasts.show("That file wasn’t opened. {reason}", kind: :error, duration: 20s)
-}
+fn refuse(reason: Str) { setbacks.show(:file, "That file wasn’t opened. {reason}") }
