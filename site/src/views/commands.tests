@@ -142,6 +142,33 @@ test "the notice that eight points weren't exported comes once, and stays until 
   expect messages(tab).is_empty()
 }
 
+const margin_field = "Cooling on the way"
+
+fn says_nothing_was_exported(tab: BrowserTab) -> Bool {
+  messages(tab).any(it => it.starts_with("Nothing was exported"))
+}
+
+test "a margin that's refused stops the export that entered it, but not the next" {
+  tab = open_tab("/")
+  tab.click("Drop to lowest")
+  tab.type(margin_field, "2.5")
+  tab.click("Export curve")
+  expect tab.downloads().is_empty() and tab.value(margin_field) == "0"
+  expect says_nothing_was_exported(tab) and tab.has_text(css(".toast"), "from 0 to 10")
+  expect exported(tab, "Export curve").contains("\n-20,106\n")
+  expect not says_nothing_was_exported(tab)
+}
+
+test "a supply that's refused stops the eight points, and a margin that's allowed counts at once" {
+  tab = open_tab("/")
+  tab.type("Supply to send", "121")
+  tab.click("Export 8 points")
+  expect tab.downloads().is_empty()
+  tab.type(margin_field, "3")
+  expect exported(tab, "Export 8 points") == short_file([115, 107, 99, 91, 83, 77, 72, 70])
+  expect tab.value(margin_field) == "3" and not says_nothing_was_exported(tab)
+}
+
 test "on a phone, both exports are side by side, whole, and can be pressed" {
   tab = open_tab("/")
   tab.resize(360, 740)
