@@ -1,6 +1,9 @@
+import json
 import test_tabs { BrowserTab, css, open_tab }
 import ../helpers { messages, open_lines, open_network, verdict }
 import ../rules/curve { Curve }
+import ../rules/plan { Plan }
+import ../rules/sample
 
 with test_tabs
 
@@ -167,6 +170,71 @@ test "a supply that's refused stops the eight points, and a margin that's allowe
   tab.type(margin_field, "3")
   expect exported(tab, "Export 8 points") == short_file([115, 107, 99, 91, 83, 77, 72, 70])
   expect tab.value(margin_field) == "3" and not says_nothing_was_exported(tab)
+}
+
+test "a press exports only if the plan then has what the fields showed when it began" {
+  set_time_limit(120s)
+  (field, allowed, refused) = each(
+    ("Supply to send", "95", "121"),
+    ("Route length, m", "9000", ""),
+    ("Loss from each pipe, W/m·K", "0.55", "lots"),
+    (margin_field, "3", "2.5"),
+  )
+  (tab, button) = (open_tab("/"), export_buttons[each(0..2)])
+
+  // Another tab's change that this one has missed turns down even an entry that's allowed.
+  for round, (typed, misses_a_save) in [(refused, false), (allowed, true), (allowed, false)] {
+    tab.type(field, typed)
+    if misses_a_save {
+      missed = json.encode(Plan { ..sample.district, margin: 1 })
+      tab.store(:local, "heating-plan", missed, is_heard: false)
+    }
+
+    tab.click(button)
+    is_entered = tab.value(field) == typed
+    expect is_entered == (round == 2)
+    expect tab.downloads().size == round + Int(is_entered)
+    expect says_nothing_was_exported(tab) == not is_entered
+
+    _ = exported(tab, button)
+    expect not says_nothing_was_exported(tab)
+  }
+}
+
+test "a refusal stops only the press that brought it, by mouse, finger or key" {
+  tab = open_tab("/")
+  tab.type(margin_field, "11")
+  match each("enter", "tab", "another button", "a finger") {
+    "another button" => tab.click("All +1°")
+    "a finger" => tab.tap("Export 8 points")
+    key => tab.press(key)
+  }
+
+  expect tab.downloads().is_empty()
+  if each(true, false) { tab.click("Export curve") } else { tab.press_in("Export curve", "enter") }
+  expect tab.downloads().size == 1 and not says_nothing_was_exported(tab)
+}
+
+test "an export that's enabled only by catching up with another tab gives no file" {
+  tab = open_tab("/")
+  enter(tab, margin_field, 10)
+  tab.type(margin_field, "3")
+  tab.store(:local, "heating-plan", json.encode(sample.district), is_heard: false)
+  tab.hover("Export curve")
+  tab.pointer_down()
+  tab.pointer_up()
+  expect tab.downloads().is_empty() and tab.value(margin_field) == "0"
+}
+
+test "either refusal of the eight points takes the place of the other" {
+  tab = open_tab("/")
+  for control in ["Drop to lowest", "Export 8 points"] { tab.click(control) }
+  tab.type(margin_field, "11")
+  for is_for_entry in [true, false] {
+    tab.click("Export 8 points")
+    expect says_nothing_was_exported(tab) == is_for_entry
+    expect tab.has_text(css(".toast"), "weren’t exported") == not is_for_entry
+  }
 }
 
 test "on a phone, both exports are side by side, whole, and can be pressed" {
