@@ -74,8 +74,13 @@ button, it's entered as you let go, and then the button does its job, unless tha
 One that's refused gives its range, and changes nothing. A CSV file that's refused says which line
 and column is wrong, and what's allowed there.
 
+If pressing either export is what enters a supply or a setting, and that's refused, there's no file,
+and a notice says that nothing was exported. The same goes for one that's turned down because the tab
+had missed another's change. The next press exports the plan as it's shown.
+
 A notice that the 8 points weren't exported, or that a file wasn't opened, stays for 20 seconds, even
 while you mend the curve. It goes sooner once that has worked, and a newer refusal replaces it.
+"Nothing was exported" is the same, and goes once either export has worked.
 
 ## Work for this curve
 
@@ -210,9 +215,13 @@ These are **only tested:**
 - That the first in the list is named when two buildings need the same supply, and how ties go in
   the work list, among its ways and in the street.
 - How long a pick lasts, and the loss after the work.
-- Reading and writing the buildings' CSV, writing the work list, and the words of each refusal.
+- Reading and writing the buildings' CSV, with its rule on figures such as 1.500, writing the work
+  list, and the words of each refusal.
 - That exporting changes nothing in the plan, when its buttons are disabled, and that the notice for
   eight points that are refused names the right buildings and degrees.
+- That a file comes only when the plan has what its fields showed at the press, and when a refusal's
+  notice goes.
+- That Ctrl+Z reaches no other field, and that a press which enters something still does its job.
 - That three degrees of the chart are room enough for a label.
 - That what you type or drag gets into the plan, the margin included, and that the plan is saved. An
   export is proved against the plan, whatever is in it.

@@ -49,7 +49,7 @@ pub view ExportButtons() {
       class="primary"
       disabled={not state.is_accepted}
       data-tip={@why_not}
-      on.click={export_curve()}
+      on.click={await export_curve()}
     >
       <Icon name={icons.download}/>"Export curve"
     </button>
@@ -57,7 +57,7 @@ pub view ExportButtons() {
       style.border="1px solid var(--muted-foreground)"
       disabled={not state.is_accepted}
       data-tip={@why_not}
-      on.click={export_eight_points()}
+      on.click={await export_eight_points()}
     >
       <Icon name={icons.download}/>"Export 8 points"
     </button>
@@ -65,14 +65,24 @@ pub view ExportButtons() {
 }
 
 fn export_curve() {
+  if await entry.was_just_turned_down() { return explain_entry() }
   if state.was_out_of_date() { return }
+
+  setbacks.withdraw(:either_export)
   download_curve(
     acceptance.export_file(state.buildings, state.shown_curve, state.margin) else return
   )
 }
 
 fn export_eight_points() {
+  if await entry.was_just_turned_down() {
+    setbacks.withdraw(:eight_points)
+    return explain_entry()
+  }
+
   if state.was_out_of_date() { return }
+
+  setbacks.withdraw(:either_export)
   match acceptance.eight_point_file(state.buildings, state.shown_curve, state.margin) {
     some(text) => {
       download_eight_points(text)
@@ -80,6 +90,14 @@ fn export_eight_points() {
     }
     none => explain_cold_lines()
   }
+}
+
+// The plan isn't what its fields showed when the button was pressed.
+fn explain_entry() {
+  setbacks.show(
+    :either_export,
+    "Nothing was exported, since what you typed wasn’t entered. Press again to export the plan as it’s shown now.",
+  )
 }
 
 // The verdict still says "Accepted", and a disabled button's tip is out of reach of a finger or a

@@ -215,6 +215,14 @@ test "a refusal stops only the press that brought it, by mouse, finger or key" {
   expect tab.downloads().size == 1 and not says_nothing_was_exported(tab)
 }
 
+test "a click with no pointer exports only with the margin that's been typed" {
+  tab = open_tab("/")
+  tab.click("Drop to lowest")
+  tab.type(margin_field, each("2.5", "3"))
+  tab.fire_event("Export curve", "click")
+  expect tab.downloads().is_empty()
+}
+
 test "an export that's enabled only by catching up with another tab gives no file" {
   tab = open_tab("/")
   enter(tab, margin_field, 10)

@@ -1,9 +1,20 @@
 // Looks after a field for a number that takes effect as soon as it's entered.
 import browser
 import widgets/toasts
+import ../state
 
 // Whether the field that has the cursor has been typed in since it was last entered or left.
 pub var is_typing = false
+
+// Whether an entry has failed to get into the plan since the latest press began.
+var was_turned_down = false
+
+// This waits for the entry first, since a click by a script, such as a voice control's, reaches its
+// button before the field's change is heard.
+pub fn was_just_turned_down() -> Bool {
+  await next_draw()
+  @was_turned_down
+}
 
 // Outside a form, Stet only says that an entry isn't valid. This shows `refusal` instead, which
 // says what to type. The field is its child, since Stet can't tie one to a generic type. It's tied
@@ -26,8 +37,14 @@ pub view Entry<T: Copy + Equal + Owned>(
     entry = @typed
     @typed = current
     match entry {
-      some(number) => on.enter(number)
-      none => toasts.show(refusal, kind: :error, duration: 10s)
+      some(number) => {
+        @was_turned_down = state.was_out_of_date()
+        if not @was_turned_down { on.enter(number) }
+      }
+      none => {
+        @was_turned_down = true
+        toasts.show(refusal, kind: :error, duration: 10s)
+      }
     }
   }
 
@@ -71,11 +88,14 @@ task keep_history_to_the_cursor {
 // An entry can move things, and the browser drops a press whose control has moved before it ends.
 // So the cursor stays in its field until the click, and leaves just before the control hears that.
 task enter_at_the_click {
+  document.on_pointerdown(_ => @was_turned_down = false, capture: true)
   document.on_mousedown(event => {
     if @is_typing and pressed_control(event) is not none { event.prevent_default() }
   }, capture: true)
 
   document.on_click(event => {
+    // A press by a key or a screen reader begins here.
+    if event.detail == 0 { @was_turned_down = false }
     if not @is_typing { return }
     control = pressed_control(event) else return
     document.active_element?.blur()

@@ -1,7 +1,7 @@
 // Notices that something wasn't done, which have to go once it has been.
 import widgets/toasts
 
-pub type Attempt = eight_points | file
+pub type Attempt = either_export | eight_points | file
 
 // This takes the place of any earlier notice about the same attempt. Only a toast that has a button
 // goes when its caller is stopped, so it's given one with no label.
