@@ -1,6 +1,6 @@
 import random
 import test_tabs { css, open_tab, wait }
-import ./helpers { messages, open_file, open_network, verdict }
+import ./helpers { enter, messages, open_file, open_network, verdict }
 import ./rules/building { Building, Kilowatts }
 import ./rules/curve { Curve }
 import ./rules/examples { narrow_pipe, textbook }
@@ -151,4 +151,22 @@ test "a refusal is up just while it's the latest try of its kind, for at most 20
     expect tab.count(css(".toast"), showing: "weren’t exported") == Int(eight_points > 0)
     expect tab.count(css(".toast"), showing: "wasn’t opened") == Int(file > 0)
   }
+}
+
+// This is the example in README.md.
+test "a district goes from a CSV file to an exported curve" {
+  tab = open_tab("/")
+  open_file(
+    tab,
+    "name,demand_kw,radiators_kw,max_flow_m3h,room_c\nSchool,100,120,1.5,20\nClinic,200,190,12,22\n",
+  )
+  enter(tab, "Cooling on the way", "2")
+  tab.click("Drop to lowest")
+  expect verdict(tab)[0] == "Accepted"
+  expect [1, 2].map(place => tab.attribute(css(".limit-strip li:nth-child({place})"), "data-tip"))
+    == ["School, −20 to 9 °C", "Clinic, 10 to 15 °C"]
+
+  tab.click("Export curve")
+  rows = tab.downloads()[0].text().lines()[1..].map(row => Text(row))
+  expect rows.size == 36 and (rows[0], rows[20], rows[35]) == ("-20,103", "0,66", "15,39")
 }

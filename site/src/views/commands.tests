@@ -245,6 +245,17 @@ test "either refusal of the eight points takes the place of the other" {
   }
 }
 
+test "the other export's press leaves the refusal of the eight points up, whatever comes of it" {
+  tab = open_tab("/")
+  for control in ["Drop to lowest", "Export 8 points"] { tab.click(control) }
+  tab.type(margin_field, "11")
+  for is_for_entry in [true, false] {
+    tab.click("Export curve")
+    expect says_nothing_was_exported(tab) == is_for_entry
+    expect tab.has_text(css(".toast"), "weren’t exported")
+  }
+}
+
 test "on a phone, both exports are side by side, whole, and can be pressed" {
   tab = open_tab("/")
   tab.resize(360, 740)

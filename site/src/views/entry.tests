@@ -23,6 +23,10 @@ fn open_sample(browser: Str = "tab") -> BrowserTab {
   tab
 }
 
+fn supply_at_coldest(tab: BrowserTab) -> Text? {
+  tab.attribute("Supply at −20 °C", "aria-valuenow")
+}
+
 test "Ctrl+Z in the supply's field leaves the margin alone" {
   tab = open_sample()
   enter(tab, margin_field, "3")
@@ -32,7 +36,7 @@ test "Ctrl+Z in the supply's field leaves the margin alone" {
   expect tab.value(margin_field) == "3"
   tab.reload()
   expect tab.value(margin_field) == "3" and verdict(tab)[0] == "Accepted"
-  expect tab.attribute("Supply at −20 °C", "aria-valuenow") == "109"
+  expect supply_at_coldest(tab) == "109"
 }
 
 test "taking back a supply that was entered leaves the route alone" {
@@ -207,4 +211,43 @@ test "a press on any control does just what it would after Enter, however that m
 
   expect tab.screen() == model.screen() and tab.downloads() == model.downloads()
   expect tab.stored(:local, "heating-plan") == model.stored(:local, "heating-plan")
+}
+
+test "a press that enters a margin makes two steps to undo, with the margin's first" {
+  tab = open_sample()
+  tab.type(margin_field, "3")
+  tab.click("Drop to lowest")
+  expect verdict(tab)[0] == "Accepted" and supply_at_coldest(tab) == "109"
+  tab.click("Undo")
+  expect supply_at_coldest(tab) == "115" and tab.value(margin_field) == "3"
+  tab.click("Undo")
+  expect tab.value(margin_field) == "0" and tab.is_disabled("Undo")
+}
+
+test "a press that slides off its button enters nothing, and leaves that to the next" {
+  tab = open_lowest_and_type(margin_field, "3")
+  tab.hover("Save CSV")
+  tab.pointer_down()
+  tab.hover(css("#buildings-title"))
+  tab.pointer_up()
+  expect tab.downloads().is_empty() and verdict(tab)[0] == "Accepted"
+
+  tab.click("Export curve")
+  expect tab.downloads().is_empty() and tab.value(margin_field) == "3"
+  expect verdict(tab)[0] == "Not accepted"
+}
+
+test "a finger that comes down on the chart doesn't enter a setting" {
+  tab = open_lowest_and_type(margin_field, "3")
+  tab.finger_down(css(".plot svg"), 10.0, -25.0)
+  expect tab.value("Outdoor temperature") == "10"
+  expect tab.is_focused(margin_field) and verdict(tab)[0] == "Accepted"
+}
+
+test "Ctrl+Z in a building's form doesn't undo a change to the plan, even with nothing typed" {
+  tab = open_sample()
+  for control in ["All +1°", "Edit Library"] { tab.click(control) }
+  tab.press("control+z")
+  tab.click("Cancel")
+  expect supply_at_coldest(tab) == "116"
 }

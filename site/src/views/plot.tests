@@ -94,6 +94,17 @@ test "the keys move a point and remove it, but the ends stay" {
   expect drawn_curve(tab) == "-20,-115 -13,-108 -6,-93 8,-74 15,-70"
 }
 
+test "right and left move a point by one, Page Down by five, and Backspace removes it" {
+  tab = open_tab("/")
+  for (key, supply) in [("right", "83"), ("pagedown", "78"), ("left", "77")] {
+    tab.press_in("Supply at 1 °C", key)
+    expect tab.attribute("Supply at 1 °C", "aria-valuenow") == supply
+  }
+
+  tab.press("backspace")
+  expect drawn_curve(tab) == "-20,-115 -13,-105 -6,-93 8,-74 15,-70"
+}
+
 test "the lowest curve is accepted, and a degree below it fails everywhere" {
   tab = open_network()
   tab.click("Drop to lowest")

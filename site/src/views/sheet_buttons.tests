@@ -132,3 +132,27 @@ test "whichever heading is wrong, the refusal gives its line, its column and wha
     expect said.contains("column {at + 1} ") and said.contains(heading) and is_in_sentences(said)
   }
 }
+
+test "a file of the buildings that are already here says so, and still drops the sample's curve" {
+  tab = open_tab("/")
+  tab.click("Save CSV")
+  open_file(tab, tab.downloads()[0].body.utf8_lossy())
+  expect messages(tab) == ["That file has the buildings that are already here. ×"]
+  expect not tab.is_visible("Take it back") and tab.count(css(".today")) == 0
+  tab.click("Undo")
+  expect tab.texts(css(".losses .today dd")) == ["970.5 MWh"]
+}
+
+test "a figure that could be two numbers is reported before other faults, except between commas" {
+  (separator, opening) = each((",", "Line 3 has “0” "), (";", "Line 2 has “1.500” "))
+  tab = open_tab("/")
+  open_file(tab, "{header}\nA,1.500,900,20,20\nB,0,900,20,20\n".replace(",", separator))
+  expect refusal(tab).starts_with(opening) and cells(tab, 1).size == 7
+}
+
+test "a file in Latin-1 is refused" {
+  tab = open_tab("/")
+  tab.add_file("list.csv", "text/csv", concat(["{header}\n", [u8(0xc5)], "by,50,60,2,18\n"]))
+  tab.type(css("input[type=file]"), "list.csv")
+  expect refusal(tab) == "It isn’t UTF-8 text. Save it as CSV UTF-8." and cells(tab, 1).size == 7
+}

@@ -303,3 +303,13 @@ test "a job that's past the table's first page is picked, counted, saved and don
   tab.click("Do the work")
   expect verdict(tab)[0] == "Accepted"
 }
+
+test "this table and the buildings' have pages only when they have more than ten rows" {
+  set_time_limit(120s)
+  (tab, size) = (open_tab("/"), each(10, 11))
+  open_lines(tab, List.filled(size, Text("H,100,30,50")))
+  expect names(tab).size == size
+  for table in [".work", ".buildings"] {
+    expect tab.count(css("{table} [aria-label='Next page']")) == Int(size == 11)
+  }
+}
