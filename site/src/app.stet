@@ -43,7 +43,7 @@ claim never uses Files.download except [
 ]
 
 view Page() {
-  <div class="page" on.keydown={commands.press(event)}>
+  <div class="page" on.keydown={commands.press_key(event)}>
     <header class="masthead">
       <hgroup>
         <h1>"Heating Curve for Cold Days"</h1>

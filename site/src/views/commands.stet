@@ -6,6 +6,7 @@ import ../rules/acceptance
 import ../state
 import ./entry
 import ./setbacks
+import ./turned_down
 import ./words
 
 type Shortcut = undo | redo | cancel
@@ -18,14 +19,20 @@ const keys: List<Command<Shortcut>> = [
 
 var listener = shortcuts.Listener()
 
-// A field keeps the keys for undoing only while it has typing of its own to take back.
-pub fn press(event: KeyEvent) {
-  in_text_field = event.in_text_field and entry.is_typing
-  match @listener.press(KeyEvent { ..event, in_text_field }, keys) else return {
+// This hears every key on the page but those in a building's form, since Stet never lets a keydown
+// leave a dialog. That alone keeps Undo from changing the plan behind the form.
+pub fn press_key(event: KeyEvent) {
+  match @listener.press(in_field_only_while_typing(event), keys) else return {
     :undo => state.undo_change()
     :redo => state.redo_change()
     :cancel => state.cancel_drag()
   }
+}
+
+// The listener leaves Ctrl+Z and Ctrl+Shift+Z to any text field. An Entry only needs them while it
+// has typing of its own to take back, so at other times its keys count as pressed outside it.
+fn in_field_only_while_typing(event: KeyEvent) -> KeyEvent {
+  KeyEvent { ..event, in_text_field: event.in_text_field and entry.is_typing }
 }
 
 pub view HistoryButtons() {
@@ -65,7 +72,7 @@ pub view ExportButtons() {
 }
 
 fn export_curve() {
-  if await entry.was_just_turned_down() { return explain_entry() }
+  if await turned_down.during_this_press() { return explain_entry() }
   if state.was_out_of_date() { return }
 
   setbacks.withdraw(:either_export)
@@ -75,7 +82,7 @@ fn export_curve() {
 }
 
 fn export_eight_points() {
-  if await entry.was_just_turned_down() {
+  if await turned_down.during_this_press() {
     setbacks.withdraw(:eight_points)
     return explain_entry()
   }

@@ -2,8 +2,8 @@
 import ../rules/curve { Curve, Point }
 import ../rules/units { Outdoor, max_supply, min_supply, nearest_supply }
 import ../state
+import ./presses
 import ./scale
-import ./street
 import ./words
 
 // How near a press has to be to a point or to the line to take hold of it, in pixels.
@@ -47,7 +47,7 @@ pub view Plot(children: view()) {
     class="plot"
     tabindex="-1"
     on.pointerdown={
-      await street.finish_typing()
+      await presses.enter_supply_first()
       begin(event)
     }
     on.pointermove={move(event)}

@@ -1,11 +1,11 @@
 // The buildings as they'd be at the outdoor degree that's being looked at.
-import browser
 import ../rules/heat { Running }
 import ../rules/lowest
 import ../rules/units { Outdoor, Supply, coldest, mildest }
 import ../state
 import ./entry { Entry }
 import ./house { House }
+import ./presses
 import ./words
 
 // A street that's any longer may run out of sight, so it begins with whoever goes cold first.
@@ -53,19 +53,12 @@ view Controls() {
         min={coldest}
         max={mildest}
         value={state.outdoor}
-        on.pointerdown={await finish_typing()}
+        on.pointerdown={await presses.enter_supply_first()}
         on.input={state.look_at(value)}
       />
     </label>
     <SupplyField key={state.outdoor} outdoor={state.outdoor}/>
   </div>
-}
-
-// Enters a supply that's being typed, before another day's field takes its place. A mouse's press
-// does that by itself, but a finger's doesn't.
-pub fn finish_typing() {
-  document.get_element_by_id("supply")?.blur()
-  await next_draw()
 }
 
 // It's tied to one degree, so that a number that's half typed can't land on another.
@@ -81,7 +74,12 @@ view SupplyField(outdoor: Outdoor) {
         refusal="Give the supply in whole degrees from 30 to 120."
         on.enter={state.set_supply(outdoor, value)}
       >
-        <input id="supply" aria-label="Supply to send" inputmode="numeric" value={edit @supply}/>
+        <input
+          id={presses.supply_field_id}
+          aria-label="Supply to send"
+          inputmode="numeric"
+          value={edit @supply}
+        />
       </Entry>
       "°C"
     </label>
