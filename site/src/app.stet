@@ -3,9 +3,10 @@ import widgets/toasts
 import widgets/tooltips
 import ./rules/acceptance
 import ./state
-import ./views/commands { CurveButtons, ExportButtons, HistoryButtons }
+import ./views/commands { CurveButtons, HistoryButtons }
 import ./views/chart { Chart }
 import ./views/buildings { Buildings }
+import ./views/exports { ExportButtons }
 import ./views/losses { Losses }
 import ./views/method { Method }
 import ./views/ranking { Ranking }
@@ -16,7 +17,7 @@ import ./views/work_list { WorkList }
 
 // No handler can save a curve for the plant, other than the file of the curve that's shown, once
 // that has passed the check against every building in the plan, with its margin.
-claim before commands.download_curve(text) {
+claim before exports.download_curve(text) {
   any acceptance.export_file(heated, followed, margin) returned some(file) {
     file == text
       and heated == state.buildings
@@ -26,7 +27,7 @@ claim before commands.download_curve(text) {
 }
 
 // The same goes for its eight points.
-claim before commands.download_eight_points(text) {
+claim before exports.download_eight_points(text) {
   any acceptance.eight_point_file(heated, followed, margin) returned some(file) {
     file == text
       and heated == state.buildings
@@ -36,8 +37,8 @@ claim before commands.download_eight_points(text) {
 }
 
 claim never uses Files.download except [
-  commands.download_curve,
-  commands.download_eight_points,
+  exports.download_curve,
+  exports.download_eight_points,
   sheet_buttons.download_buildings,
   work_list.download_work,
 ]

@@ -1,0 +1,1 @@
+.outlined { border: 1px solid var(--muted-foreground) }
