@@ -16,6 +16,9 @@ import ./rules/ways { Way }
 // A drag only shows on top of the saved curve until it's let go, so it can be dropped at any time.
 data Drag { outdoor: Outdoor, from: Supply, to: Supply }
 
+// Whether a tab had been showing the saved plan, or had missed another tab's change.
+pub type Standing = was_current | was_behind
+
 var history = undo.History<Plan>.new(max_steps: 200)
 var drag: Drag? = none
 
@@ -26,7 +29,7 @@ pub var outdoor: Outdoor = -6
 pub var picks: Picks = Map()
 var picked_for: List<Building> = []
 
-live saved = storage.slot("heating-plan", sample.district, on.outside_change: catch_up())
+live saved = storage.slot("heating-plan", sample.district, on.outside_change: follow_other_tab())
 
 pub live buildings = @saved.value.buildings
 pub live pipes = @saved.value.pipes
@@ -61,23 +64,23 @@ pub fn pick(id: Int, way: Way) {
   @picked_for = @buildings
 }
 
-// A tab that's frozen doesn't hear of another's saves. So before it acts on what it shows, it asks
-// whether that's still the saved plan. If not, it shows that one instead, and says so.
-pub fn was_out_of_date() -> Bool {
+// A tab that's frozen doesn't hear of another's saves. So before it acts on what it shows, it reads
+// the saved plan again. If that's another, it now shows that one, and asks for the act again.
+pub fn catch_up_with_notice() -> Standing {
   shown = copy @saved.value
   @saved.read_again()
-  if @saved.value == shown { return false }
+  if @saved.value == shown { return :was_current }
 
   toasts.show(
     "Another tab had changed the plan. It’s up to date now, so try again.",
     kind: :warning,
   )
-  true
+  :was_behind
 }
 
-// Makes a change as one step that can be undone. It returns false if the tab was out of date.
+// Makes a change as one step that can be undone. It returns false if the tab was behind.
 pub fn change(make_change: fn(edit Plan)) -> ignorable Bool {
-  if was_out_of_date() { return false }
+  if catch_up_with_notice() == :was_behind { return false }
 
   var changed = copy @saved.value
   @history.change(edit changed, make_change)
@@ -102,14 +105,14 @@ pub fn set_supply(at: Outdoor, supply: Supply) {
 }
 
 pub fn undo_change() {
-  if was_out_of_date() { return }
+  if catch_up_with_notice() == :was_behind { return }
 
   var earlier = copy @saved.value
   if @history.undo(edit earlier) { save(earlier) }
 }
 
 pub fn redo_change() {
-  if was_out_of_date() { return }
+  if catch_up_with_notice() == :was_behind { return }
 
   var later = copy @saved.value
   if @history.redo(edit later) { save(later) }
@@ -157,7 +160,7 @@ fn save(next: Plan) {
 }
 
 // Another tab has changed the plan, and an Undo here would erase its work.
-fn catch_up() {
+fn follow_other_tab() {
   @drag = none
   @history.clear()
   drop_outdated_picks()

@@ -40,7 +40,7 @@ pub view Entry<T: Copy + Equal + Owned>(
     @typed = current
     match entry {
       some(number) => {
-        was_behind = state.was_out_of_date()
+        was_behind = state.catch_up_with_notice() == :was_behind
         turned_down.record(was_behind)
         if not was_behind { on.enter(number) }
       }

@@ -32,7 +32,7 @@ fn export(wanted: Export) {
   }
 
   // A tab that was behind has a notice of its own, and earlier answers stay up beside it.
-  if state.was_out_of_date() { return }
+  if state.catch_up_with_notice() == :was_behind { return }
 
   withdraw_earlier_answers(wanted)
   match wanted {

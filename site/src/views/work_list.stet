@@ -50,7 +50,7 @@ pub view WorkList() {
 }
 
 fn download_work() {
-  if state.was_out_of_date() { return }
+  if state.catch_up_with_notice() == :was_behind { return }
   Files.download(File([sheet.write_work(@jobs, state.picks)], "work-list.csv"))
 }
 
