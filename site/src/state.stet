@@ -52,6 +52,8 @@ pub live degrees = network.run_winter(@buildings, @shown_curve, @margin, @pipes,
 pub live day = @degrees[@outdoor - coldest]
 pub live lowest_losses = @lowest_curve.map(it => losses(@buildings, it))
 
+pub fn whole_plan() -> Plan { @saved.value }
+
 // The megawatt-hours that this plan's pipes would lose in its winter.
 pub fn losses(heated: [Building], followed: Curve) -> F64 {
   network.megawatt_hours_lost(network.run_winter(heated, followed, @margin, @pipes, @winter))
@@ -89,11 +91,9 @@ pub fn change(make_change: fn(edit Plan)) -> ignorable Bool {
 }
 
 // The same, and if it makes any difference, announces it with a button that takes it back.
-pub fn change_with_notice(message: Text, make_change: fn(edit Plan)) -> ignorable Bool {
+pub fn change_with_notice(message: Text, make_change: fn(edit Plan)) {
   before = copy @saved.value
-  if not change(make_change) { return false }
-  if @saved.value != before { offer_to_restore(before, message) }
-  true
+  if change(make_change) and @saved.value != before { offer_to_restore(before, message) }
 }
 
 pub fn set_curve(next: Curve) { change(it => it.curve = next) }
@@ -118,8 +118,9 @@ pub fn redo_change() {
   if @history.redo(edit later) { save(later) }
 }
 
-// This doesn't use Undo, since the latest step may be another one, even if the plan looks the same.
-action offer_to_restore(before: Plan, message: Text) {
+// Announces the change that's just been made, with a button that takes it back. That doesn't use
+// Undo, since the latest step may be another one by then, even if the plan looks the same.
+pub action offer_to_restore(before: Plan, message: Text) {
   overlap if running
 
   announced = copy @saved.value

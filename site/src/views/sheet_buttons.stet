@@ -34,24 +34,22 @@ action open(file: File) {
     await Files.read_text(file) else return refuse("It isn’t UTF-8 text. Save it as CSV UTF-8.")
   buildings = refusals.read_sheet(text) catch refusal { return refuse(refusal.reason) }
   if buildings.is_empty() { return refuse("It has no buildings in it.") }
-  if take_in(buildings) { setbacks.withdraw(:file) }
+  take_in(buildings)
 }
 
-// This returns false if the tab was out of date.
-fn take_in(buildings: List<Building>) -> Bool {
-  if buildings != state.buildings {
-    return state.change_with_notice(
-      "Opened {buildings.size.with_noun("building", "buildings")} in place of the old list.",
-      it => it.replace_buildings(buildings),
-    )
-  }
+// The same buildings are taken in too, since that can still drop the sample's curve for today.
+fn take_in(buildings: List<Building>) {
+  before = state.whole_plan()
+  if not state.change(it => it.replace_buildings(buildings)) { return }
 
-  is_taken = state.change(it => it.replace_buildings(buildings))
-  if is_taken {
+  if buildings == before.buildings {
     toasts.show("That file has the buildings that are already here.")
+  } else {
+    opened = buildings.size.with_noun("building", "buildings")
+    state.offer_to_restore(before, "Opened {opened} in place of the old list.")
   }
 
-  is_taken
+  setbacks.withdraw(:file)
 }
 
 fn refuse(reason: Str) { setbacks.show(:file, "That file wasn’t opened. {reason}") }
