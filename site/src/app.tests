@@ -1,9 +1,12 @@
 import random
 import test_tabs { css, open_tab, wait }
-import ./helpers { enter, messages, open_file, open_network, verdict }
+import ./helpers {
+  enter, leakage_field, margin_field, messages, open_file, open_network, route_field, supply_field,
+  verdict,
+}
 import ./rules/building { Building, Kilowatts }
 import ./rules/curve { Curve }
-import ./rules/examples { narrow_pipe, textbook }
+import ./rules/examples { header, narrow_pipe, short_header, textbook }
 import ./rules/sample
 import ./rules/sheet
 
@@ -67,25 +70,13 @@ test "a building that's past the table's first page counts as much as any" {
   expect tab.texts(css(".readings dd"))[2] == "139.08 m³/h"
 }
 
-test "a supply, a route or a pipes' loss that's refused gives its range" {
-  (field, entry, range) = each(
-    ("Supply to send", "121", "30 to 120"),
-    ("Route length, m", "0", "1 to 500000"),
-    ("Loss from each pipe, W/m·K", "50", "0.01 to 5"),
-  )
-  tab = open_tab("/")
-  tab.type(field, entry)
-  tab.press("enter")
-  expect messages(tab).map(it => it.contains(range)) == [true]
-}
-
 test "every field outside the form takes just the range that it gives for whatever it refuses" {
   set_time_limit(120s)
   fields: List<(Str, Str, Str, [Str; 3])> = [
-    ("Supply to send", "30", "120", ["29", "121", "70.5"]),
-    ("Route length, m", "1", "500000", ["0", "500001", "2.5"]),
-    ("Loss from each pipe, W/m·K", "0.01", "5", ["0", "5.01", "0.285"]),
-    ("Cooling on the way", "0", "10", ["−1", "11", "2.5"]),
+    (supply_field, "30", "120", ["29", "121", "70.5"]),
+    (route_field, "1", "500000", ["0", "500001", "2.5"]),
+    (leakage_field, "0.01", "5", ["0", "5.01", "0.285"]),
+    (margin_field, "0", "10", ["−1", "11", "2.5"]),
   ]
   tab = open_network()
   expect tab.count(css("input[inputmode]")) == fields.size
@@ -118,7 +109,7 @@ test "a refusal is up just while it's the latest try of its kind, for at most 20
   // The Library sets no limit, so either file leaves the lowest curve as it is.
   district = sheet.write(sample.district.buildings)
   sound_files = [district, district.replace("Library", "Archive")]
-  bad_files = ["", "name,demand_kw,radiators_kw,max_flow_m3h\n", district.replace("150.0", "0")]
+  bad_files = ["", "{short_header}\n", district.replace("150.0", "0")]
 
   // The seconds that each refusal has left.
   var rng = random.new(each(1, 2, 3)), eight_points = 0, file = 0, is_raised = false
@@ -156,11 +147,8 @@ test "a refusal is up just while it's the latest try of its kind, for at most 20
 // This is the example in README.md.
 test "a district goes from a CSV file to an exported curve" {
   tab = open_tab("/")
-  open_file(
-    tab,
-    "name,demand_kw,radiators_kw,max_flow_m3h,room_c\nSchool,100,120,1.5,20\nClinic,200,190,12,22\n",
-  )
-  enter(tab, "Cooling on the way", "2")
+  open_file(tab, "{header}\nSchool,100,120,1.5,20\nClinic,200,190,12,22\n")
+  enter(tab, margin_field, "2")
   tab.click("Drop to lowest")
   expect verdict(tab)[0] == "Accepted"
   expect [1, 2].map(place => tab.attribute(css(".limit-strip li:nth-child({place})"), "data-tip"))

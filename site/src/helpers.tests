@@ -4,9 +4,15 @@ import json
 import test_tabs { BrowserTab, css, open_blank_tab }
 import ./rules/building { Building }
 import ./rules/curve { Curve }
-import ./rules/examples { narrow_pipe, textbook }
+import ./rules/examples { short_header, narrow_pipe, textbook }
 import ./rules/network { Pipes }
 import ./rules/plan { Plan }
+import ./rules/sample
+
+pub const supply_field = "Supply to send"
+pub const route_field = "Route length, m"
+pub const leakage_field = "Loss from each pipe, W/m·K"
+pub const margin_field = "Cooling on the way"
 
 // Opens the page on a small network, with a curve that runs straight from 100 °C to 50 °C.
 pub fn open_network(
@@ -22,6 +28,11 @@ pub fn open_network(
   tab.store(:local, "heating-plan", json.encode(plan))
   tab.visit("/")
   tab
+}
+
+// Another tab saves this plan while this one is frozen, so it doesn't hear of that.
+pub fn miss_a_save(tab: BrowserTab, missed: Plan = sample.district) {
+  tab.store(:local, "heating-plan", json.encode(missed), is_heard: false)
 }
 
 pub fn verdict(tab: BrowserTab) -> List<Text> { tab.texts(css(".verdict :is(strong, span)")) }
@@ -49,7 +60,7 @@ pub fn open_file(tab: BrowserTab, text: Str) {
 
 // Opens a file of these lines, each with a name, a demand, a size of radiators and a flow.
 pub fn open_lines(tab: BrowserTab, lines: [Text]) {
-  open_file(tab, "name,demand_kw,radiators_kw,max_flow_m3h\n{lines.join("\n")}\n")
+  open_file(tab, "{short_header}\n{lines.join("\n")}\n")
 }
 
 // Types into the building's form, from its first field on.

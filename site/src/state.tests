@@ -1,6 +1,6 @@
 import json
 import test_tabs { BrowserTab, css, open_tab }
-import ./helpers { fill_in, open_lines, open_network }
+import ./helpers { fill_in, miss_a_save, open_lines, open_network }
 
 with test_tabs
 
@@ -23,11 +23,6 @@ test "whatever follows a notice, its button takes back just that change or says 
   tab.click("Take it back")
   expect saved_plan(tab) == if latest == announced { before } else { latest }
   expect tab.count(css(".toast"), showing: "has changed since") == Int(latest != announced)
-}
-
-// Another tab saves the sample district while this one is frozen, so it doesn't hear of that.
-fn miss_a_save(tab: BrowserTab) {
-  tab.store(:local, "heating-plan", json.encode(sample.district), is_heard: false)
 }
 
 test "a tab that was frozen doesn't erase the buildings that were entered meanwhile" {

@@ -1,4 +1,4 @@
-// Buildings whose answers can be worked out by hand.
+// Buildings whose answers can be worked out by hand, and the first line of a file of buildings.
 import ./building { Building }
 import ./curve { Curve }
 import ./lowest
@@ -29,3 +29,7 @@ pub fn five_lower() -> Curve {
   found = lowest.curve_along(lowest.limits(sample.district.buildings, 0))
   (found else panic("the sample can be heated")).shifted(-5)
 }
+
+// A file may leave out its rooms.
+pub const short_header = "name,demand_kw,radiators_kw,max_flow_m3h"
+pub const header = "{short_header},room_c"

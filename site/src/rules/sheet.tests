@@ -1,5 +1,7 @@
 import ./curve { Curve }
-import ./examples { narrow_pipe, textbook }
+import ./examples { header, short_header, narrow_pipe, textbook }
+
+const semicolons = short_header.replace(",", ";")
 
 test "what's written reads back, whatever a building is called" {
   name = each("Plain", "Smith, \"J\"", "=SUM(A1)", "007", "Åby; skola")
@@ -8,38 +10,37 @@ test "what's written reads back, whatever a building is called" {
 }
 
 test "a file with semicolons and decimal commas is read, and may leave out the room" {
-  expect read("name;demand_kw;radiators_kw;max_flow_m3h\nTextbook;100;100;8,6\n") == [textbook]
+  expect read("{semicolons}\nTextbook;100;100;8,6\n") == [textbook]
 }
 
 test "a demand with its thousands marked isn't read as a thousandth of itself" {
   text = each(
-    "name\tdemand_kw\tradiators_kw\tmax_flow_m3h\nTower\t1.500\t900\t20\n",
-    "name;demand_kw;radiators_kw;max_flow_m3h\nTower;1,500;900;20\n",
+    "{short_header.replace(",", "\t")}\nTower\t1.500\t900\t20\n",
+    "{semicolons}\nTower;1,500;900;20\n",
   )
   expect read(text) fails csv.RecordError { line: 2, column: "demand_kw", .. }
 }
 
 test "a decimal comma is found in whichever figure has it" {
   figures = each("100,0;100;9;20", "100;100,0;9;20", "100;100;9,0;20", "100;100;9;20,0")
-  expect read("name;demand_kw;radiators_kw;max_flow_m3h;room_c\nTextbook;{figures}\n")
-    == [Building { ..textbook, max_flow: 9 }]
+  expect read("{semicolons};room_c\nTextbook;{figures}\n") == [Building { ..textbook, max_flow: 9 }]
 }
 
 test "a comma in a name doesn't make the figures' decimal mark a comma" {
-  expect read("name;demand_kw;radiators_kw;max_flow_m3h\nMill Lane, 4;100;100;8.6\n")
+  expect read("{semicolons}\nMill Lane, 4;100;100;8.6\n")
     == [Building { ..textbook, name: "Mill Lane, 4" }]
 }
 
 test "a column that isn't needed is passed over, if the rooms are given or it's empty" {
   text = each(
     "name,street,demand_kw,radiators_kw,max_flow_m3h,room_c\nTextbook,Mill Lane,100,100,8.6,20\n",
-    "name,demand_kw,radiators_kw,max_flow_m3h,,\nTextbook,100,100,8.6,,\n",
+    "{short_header},,\nTextbook,100,100,8.6,,\n",
   )
   expect read(text) == [textbook]
 }
 
 test "one impossible cell fails the file" {
-  text = "name,demand_kw,radiators_kw,max_flow_m3h\nA,100,100,8.6\nB,100,100,0\n"
+  text = "{short_header}\nA,100,100,8.6\nB,100,100,0\n"
   expect read(text) fails csv.RecordError { line: 3, column: "max_flow_m3h", .. }
 }
 
@@ -87,8 +88,7 @@ test "figures are read as they were meant, whatever marks and separator a spread
 }
 
 fn sheet_of(cells: [Text], separator: Str) -> Text {
-  header = "name,demand_kw,radiators_kw,max_flow_m3h,room_c".replace(",", separator)
-  "{header}\n{cells.map(cell => "\"{cell}\"").join(separator)}\n"
+  "{header.replace(",", separator)}\n{cells.map(cell => "\"{cell}\"").join(separator)}\n"
 }
 
 test "the work list guards a name as the list of buildings does" {

@@ -1,19 +1,12 @@
 import random
 import test_tabs { BrowserTab, css, open_tab, wait }
-import ../helpers { cells, enter, fill_in, verdict }
+import ../helpers {
+  cells, enter, fill_in, leakage_field, margin_field, route_field, supply_field, verdict,
+}
 
 with test_tabs
 
-const supply_field = "Supply to send"
-const route_field = "Route length, m"
-const margin_field = "Cooling on the way"
-
-const all_fields: List<Text> = [
-  supply_field,
-  route_field,
-  "Loss from each pipe, W/m·K",
-  margin_field,
-]
+const all_fields: List<Text> = [supply_field, route_field, leakage_field, margin_field]
 
 // Asking for a box moves the test to Chromium, whose own undo and layout are what's at stake here.
 fn open_sample(browser: Str = "tab") -> BrowserTab {

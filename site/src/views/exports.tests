@@ -1,6 +1,8 @@
-import json
 import test_tabs { BrowserTab, css, open_tab }
-import ../helpers { messages, open_lines, open_network, verdict }
+import ../helpers {
+  enter, leakage_field, margin_field, messages, miss_a_save, open_lines, open_network, route_field,
+  supply_field, verdict,
+}
 import ../rules/curve { Curve }
 import ../rules/plan { Plan }
 import ../rules/sample
@@ -48,14 +50,9 @@ fn short_file(supplies: [Int; 8]) -> Text {
   "outdoor_c,supply_c\n{rows.join("")}"
 }
 
-fn enter(tab: BrowserTab, field: Str, number: Int) {
-  tab.type(field, "{number}")
-  tab.press("enter")
-}
-
 fn send(tab: BrowserTab, supply: Int, outdoor: Int) {
   tab.type("Outdoor temperature", "{outdoor}")
-  enter(tab, "Supply to send", supply)
+  enter(tab, supply_field, "{supply}")
 }
 
 test "the sample's eight points are exported, and that changes nothing" {
@@ -71,7 +68,7 @@ test "the sample's eight points are exported, and that changes nothing" {
 test "the eight points are what the plant sends, whatever the margin" {
   tab = open_tab("/")
   for _ in 0..3 { tab.click("All −1°") }
-  enter(tab, "Cooling on the way", 3)
+  enter(tab, margin_field, "3")
   expect exported(tab, "Export 8 points") == short_file([112, 104, 96, 88, 80, 74, 69, 67])
 }
 
@@ -110,7 +107,7 @@ test "the eight points stop at the plant's hottest water" {
 
 test "eight points whose lines would leave someone cold are refused, until the curve is raised" {
   (tab, margin) = (open_tab("/"), each(0, 3))
-  enter(tab, "Cooling on the way", margin)
+  enter(tab, margin_field, "{margin}")
   tab.click("Drop to lowest")
   saved = tab.stored(:local, "heating-plan")
   tab.click("Export 8 points")
@@ -141,8 +138,6 @@ test "the notice that eight points weren't exported comes once, and stays until 
   expect messages(tab).is_empty()
 }
 
-const margin_field = "Cooling on the way"
-
 fn says_nothing_was_exported(tab: BrowserTab) -> Bool {
   messages(tab).any(it => it.starts_with("Nothing was exported"))
 }
@@ -160,7 +155,7 @@ test "a margin that's refused stops the export that entered it, but not the next
 
 test "a supply that's refused stops the eight points, and a margin that's allowed counts at once" {
   tab = open_tab("/")
-  tab.type("Supply to send", "121")
+  tab.type(supply_field, "121")
   tab.click("Export 8 points")
   expect tab.downloads().is_empty()
   tab.type(margin_field, "3")
@@ -171,9 +166,9 @@ test "a supply that's refused stops the eight points, and a margin that's allowe
 test "a press exports only if the plan then has what the fields showed when it began" {
   set_time_limit(120s)
   (field, allowed, refused) = each(
-    ("Supply to send", "95", "121"),
-    ("Route length, m", "9000", ""),
-    ("Loss from each pipe, W/m·K", "0.55", "lots"),
+    (supply_field, "95", "121"),
+    (route_field, "9000", ""),
+    (leakage_field, "0.55", "lots"),
     (margin_field, "3", "2.5"),
   )
   (tab, button) = (open_tab("/"), export_buttons[each(0..2)])
@@ -182,8 +177,7 @@ test "a press exports only if the plan then has what the fields showed when it b
   for round, (typed, misses_a_save) in [(refused, false), (allowed, true), (allowed, false)] {
     tab.type(field, typed)
     if misses_a_save {
-      missed = json.encode(Plan { ..sample.district, margin: 1 })
-      tab.store(:local, "heating-plan", missed, is_heard: false)
+      miss_a_save(tab, missed: Plan { ..sample.district, margin: 1 })
     }
 
     tab.click(button)
@@ -221,9 +215,9 @@ test "a click with no pointer exports only with the margin that's been typed" {
 
 test "an export that's enabled only by catching up with another tab gives no file" {
   tab = open_tab("/")
-  enter(tab, margin_field, 10)
+  enter(tab, margin_field, "10")
   tab.type(margin_field, "3")
-  tab.store(:local, "heating-plan", json.encode(sample.district), is_heard: false)
+  miss_a_save(tab)
   tab.hover("Export curve")
   tab.pointer_down()
   tab.pointer_up()

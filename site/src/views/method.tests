@@ -1,13 +1,16 @@
 import test_tabs { BrowserTab, css, open_blank_tab, open_tab }
-import ../helpers { cells, drawn_curve, open_file, open_lines, open_network, verdict }
+import ../helpers {
+  cells, drawn_curve, enter, leakage_field, margin_field, open_file, open_lines, open_network,
+  route_field, supply_field, verdict,
+}
+import ../rules/examples { header }
 
 with test_tabs
 
 test "the losses follow the pipes' length and insulation" {
   tab = open_network()
-  tab.type("Route length, m", "4000")
-  tab.type("Loss from each pipe, W/m·K", "0.5")
-  tab.press("enter")
+  tab.type(route_field, "4000")
+  enter(tab, leakage_field, "0.5")
 
   // That's eight times the 116.35 MWh of a kilometer at 0.25.
   expect tab.texts(css(".total strong")) == ["930.8 MWh"]
@@ -16,9 +19,9 @@ test "the losses follow the pipes' length and insulation" {
 
 test "a length that's impossible is turned down" {
   tab = open_network()
-  tab.type("Route length, m", "0")
+  tab.type(route_field, "0")
   tab.focus("Winter")
-  expect tab.value("Route length, m") == "1000" and tab.is_disabled("Undo")
+  expect tab.value(route_field) == "1000" and tab.is_disabled("Undo")
 }
 
 test "loading the sample can be taken back from its notice" {
@@ -35,7 +38,7 @@ test "a notice never takes back a later change" {
   tab.click("All +1°")
   tab.click("Take it back")
   expect tab.count(css(".street li")) == 0
-  expect tab.attribute(css("polyline.supply"), "points") == "-20,-101 15,-51"
+  expect drawn_curve(tab) == "-20,-101 15,-51"
 }
 
 test "a notice takes back its own change, after later ones that cancel out" {
@@ -45,12 +48,12 @@ test "a notice takes back its own change, after later ones that cancel out" {
   tab.click("All −1°")
   tab.click("Take it back")
   expect tab.count(css(".street li")) == 2
-  expect tab.attribute(css("polyline.supply"), "points") == "-20,-100 15,-50"
+  expect drawn_curve(tab) == "-20,-100 15,-50"
 }
 
 test "a setting is read as the operator's language writes it, and its field follows Undo" {
   tab = open_network(language: "de")
-  tab.type("Loss from each pipe, W/m·K", "")
+  tab.type(leakage_field, "")
   for key in ["0", ",", "5", "5", "backspace"] { tab.press(key) }
   expect tab.is_disabled("Undo")
   tab.press("enter")
@@ -58,14 +61,7 @@ test "a setting is read as the operator's language writes it, and its field foll
   // That's twice the 116.35 MWh at 0.25.
   expect tab.texts(css(".total strong")) == ["232.7 MWh"]
   tab.click("Undo")
-  expect tab.value("Loss from each pipe, W/m·K") == "0.25"
-}
-
-const margin_field = "Cooling on the way"
-
-fn set_margin(tab: BrowserTab, degrees: Int) {
-  tab.type(margin_field, "{degrees}")
-  tab.press("enter")
+  expect tab.value(leakage_field) == "0.25"
 }
 
 fn readings_at(tab: BrowserTab, outdoor: Int) -> List<Text> {
@@ -76,7 +72,7 @@ fn readings_at(tab: BrowserTab, outdoor: Int) -> List<Text> {
 test "a margin raises what the plant has to send, moves no curve, and is saved" {
   tab = open_tab("/")
   as_run = drawn_curve(tab)
-  set_margin(tab, 4)
+  enter(tab, margin_field, "4")
   expect verdict(tab) == [
     "Accepted",
     "With a margin of 4 degrees, every building stays warm at all 36 outdoor degrees.",
@@ -93,10 +89,10 @@ test "a margin raises what the plant has to send, moves no curve, and is saved" 
 test "a curve that was lowest with no margin can't be exported with one, until it's dropped again" {
   tab = open_tab("/")
   tab.click("Drop to lowest")
-  set_margin(tab, 4)
+  enter(tab, margin_field, "4")
   expect verdict(tab)[0] == "Not accepted" and tab.is_disabled("Export curve")
   _ = readings_at(tab, -20)
-  expect tab.value("Supply to send") == "106" and cells(tab, 7)[1] == "5.20 m³/h"
+  expect tab.value(supply_field) == "106" and cells(tab, 7)[1] == "5.20 m³/h"
 
   // It's at 16.8 °C to the nearest tenth, but a room is shown rounded down.
   expect tab.texts(css(".street .indoor"))[1] == "16.7 °C, cold"
@@ -110,12 +106,11 @@ test "a curve that was lowest with no margin can't be exported with one, until i
 
 test "the largest margin leaves every building cold on the plant's coolest water" {
   tab = open_tab("/")
-  set_margin(tab, 10)
+  enter(tab, margin_field, "10")
   expect verdict(tab) == ["Not accepted", "Too cool for Old School at −20 to −19 °C."]
 
   _ = readings_at(tab, 15)
-  tab.type("Supply to send", "30")
-  tab.press("enter")
+  enter(tab, supply_field, "30")
   expect tab.count(css(".street .cold")) == 7
   expect tab.texts(css(".street .indoor"))[5] == "16.1 °C, cold" and cells(tab, 8)[5] == "19.5 °C"
   expect cells(tab, 8).all(it => (it.cut(' ').0.to_float() else 99.0) <= 20.0)
@@ -125,13 +120,13 @@ test "a margin can put a building out of reach, but the plant still sends 30 to 
   tab = open_tab("/")
   open_lines(tab, ["Mill,100,100,1.2"])
   expect readings_at(tab, -20)[0] == "118 °C"
-  set_margin(tab, 4)
+  enter(tab, margin_field, "4")
   expect verdict(tab) == ["No curve can work", "Even 120 °C is too cool for Mill at −20 °C."]
   expect cells(tab, 6) == ["over 120 °C"] and readings_at(tab, -19)[0] == "119 °C"
   expect tab.texts(css(".drop")) == ["Makes 1 more degree workable"]
 
-  set_margin(tab, 10)
-  open_file(tab, "name,demand_kw,radiators_kw,max_flow_m3h,room_c\nHall,100,400,10,16\n")
+  enter(tab, margin_field, "10")
+  open_file(tab, "{header}\nHall,100,400,10,16\n")
   expect readings_at(tab, -20)[0] == "49 °C"
   mildest = readings_at(tab, 15)
   expect (mildest[0], mildest[4]) == ("30 °C", "the plant")
@@ -139,7 +134,7 @@ test "a margin can put a building out of reach, but the plant still sends 30 to 
 
 test "removing the buildings keeps the margin, and the sample has none" {
   tab = open_network()
-  set_margin(tab, 3)
+  enter(tab, margin_field, "3")
   for control in ["Remove Narrow", "Remove all buildings"] { tab.click(control) }
   expect tab.value(margin_field) == "3"
   tab.click("Load the sample")

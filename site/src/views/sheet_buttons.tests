@@ -1,9 +1,8 @@
 import test_tabs { BrowserTab, css, open_tab }
 import ../helpers { cells, messages, open_file, open_lines, open_network, verdict }
+import ../rules/examples { header, short_header }
 
 with test_tabs
-
-const header = "name,demand_kw,radiators_kw,max_flow_m3h,room_c"
 
 test "a file takes the place of the buildings, until it's undone" {
   tab = open_network()
@@ -33,7 +32,7 @@ test "the saved file lists every building" {
 
 test "a file whose rooms are under another heading is refused, and not opened at 20 °C" {
   tab = open_network()
-  open_file(tab, "name,demand_kw,radiators_kw,max_flow_m3h,Room_C\nCare Home,260,235,14,23\n")
+  open_file(tab, "{short_header},Room_C\nCare Home,260,235,14,23\n")
   expect tab.texts(css(".buildings .name")) == ["Textbook", "Narrow"]
   expect tab.has_text(css(".toast"), "room_c")
 }
@@ -55,7 +54,7 @@ test "a figure that's out of range is refused with its line, its column and the 
 
 test "a heading that's misspelled is refused with its line, and the one that's wanted" {
   tab = open_network()
-  open_file(tab, "name,demand_kw,radiators_kw,max_flow_m3h,Room_C\nA,100,120,3,20\n")
+  open_file(tab, "{short_header},Room_C\nA,100,120,3,20\n")
   expect refusal(tab)
     == "Line 1 has no heading room_c, and column 5 is headed “Room_C”. Rename that column, or add one headed room_c. The headings are name, demand_kw, radiators_kw, max_flow_m3h and room_c."
 }

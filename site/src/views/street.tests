@@ -1,5 +1,5 @@
 import test_tabs { css, open_tab }
-import ../helpers { cells, drawn_curve, fill_in, open_network }
+import ../helpers { cells, drawn_curve, enter, fill_in, open_network, supply_field }
 import ../rules/building { Building }
 import ../rules/curve { Curve }
 import ../rules/examples { narrow_pipe, textbook }
@@ -42,9 +42,8 @@ test "a building that's short of heat says how cold it gets" {
 test "any degree's supply can be typed, and its point removed again" {
   tab = open_network()
   tab.type("Outdoor temperature", "3")
-  expect tab.value("Supply to send") == "67" and tab.is_disabled("Remove point")
-  tab.type("Supply to send", "55")
-  tab.press("enter")
+  expect tab.value(supply_field) == "67" and tab.is_disabled("Remove point")
+  enter(tab, supply_field, "55")
   expect drawn_curve(tab) == "-20,-100 3,-55 15,-50"
   tab.click("Remove point")
   expect drawn_curve(tab) == "-20,-100 15,-50"
@@ -52,7 +51,7 @@ test "any degree's supply can be typed, and its point removed again" {
 
 test "a supply that's typed is kept when a finger picks another day" {
   tab = open_network()
-  tab.type("Supply to send", "99")
+  tab.type(supply_field, "99")
   tab.finger_down(css(".plot svg"), 10.0, -25.0)
   tab.finger_up()
   expect drawn_curve(tab) == "-20,-100 -6,-99 15,-50" and tab.value("Outdoor temperature") == "10"
@@ -61,7 +60,7 @@ test "a supply that's typed is kept when a finger picks another day" {
 test "however its field is left, a typed supply lands on the degree that it was typed for" {
   set_time_limit(120s)
   tab = open_network()
-  tab.type("Supply to send", "99")
+  tab.type(supply_field, "99")
 
   target = each(css(".plot"), "Supply at 15 °C", "Outdoor temperature")
   match each("click", "tap", "swipe", "focus") {
@@ -80,10 +79,9 @@ test "however its field is left, a typed supply lands on the degree that it was 
 
 test "a supply that the plant can't send is turned down" {
   tab = open_network()
-  tab.type("Supply to send", each("121", "29", "70.5", "hot", ""))
-  tab.press("enter")
+  enter(tab, supply_field, each("121", "29", "70.5", "hot", ""))
   tab.focus("Outdoor temperature")
-  expect drawn_curve(tab) == "-20,-100 15,-50" and tab.value("Supply to send") == "80"
+  expect drawn_curve(tab) == "-20,-100 15,-50" and tab.value(supply_field) == "80"
 }
 
 test "only the building that's cold is marked, in the street and in the table" {

@@ -1,6 +1,9 @@
 import json
 import test_tabs { BrowserTab, css, open_tab, wait }
-import ../helpers { cells, enter, fill_in, messages, open_lines, open_network, verdict }
+import ../helpers {
+  cells, enter, fill_in, margin_field, messages, miss_a_save, open_lines, open_network,
+  supply_field, verdict,
+}
 import ../rules/building { Building, Kilowatts }
 import ../rules/curve { Curve }
 import ../rules/examples { five_lower, textbook }
@@ -64,16 +67,16 @@ test "a pick follows the margin, and gives way only while it can't do it" {
   tab.click("Radiators for Old School")
   expect chosen(tab)[0] == "790.5 kW" and tab.is_disabled("Undo")
 
-  enter(tab, "Cooling on the way", "2")
+  enter(tab, margin_field, "2")
   expect names(tab) == ["Old School", "Mill Flats", "Care Home", "Town Hall", "Birch Tower"]
   expect shortages(tab)[3..] == ["2 degrees", "1 degree"]
   expect chosen(tab)[0] == "952.9 kW" and chosen(tab)[3..] == ["365.5 kW", "1301.4 kW"]
 
-  enter(tab, "Cooling on the way", "10")
+  enter(tab, margin_field, "10")
   expect tab.is_disabled("Radiators for Old School") and tab.is_checked("Both for Old School")
   expect chosen(tab).has("61%: 901.6 kW, 8.38 m³/h")
 
-  enter(tab, "Cooling on the way", "2")
+  enter(tab, margin_field, "2")
   expect chosen(tab)[0] == "952.9 kW"
 }
 
@@ -86,7 +89,7 @@ test "pressing the way that a row is already on picks it" {
     tab.press_in("Flow for Old School", "space")
   }
 
-  enter(tab, "Cooling on the way", "10")
+  enter(tab, margin_field, "10")
   expect tab.is_checked("Flow for Old School")
 }
 
@@ -132,8 +135,7 @@ test "a tab that was frozen clears its picks when it catches up with other build
   tab = open_five_lower()
   tab.click("Radiators for Old School")
   buildings = sample.district.buildings[1..].list()
-  missed = Plan { ..sample.district, buildings, curve: five_lower() }
-  tab.store(:local, "heating-plan", json.encode(missed), is_heard: false)
+  miss_a_save(tab, missed: Plan { ..sample.district, buildings, curve: five_lower() })
   tab.click("All −1°")
   expect chosen(tab)[0] == "6.07 m³/h"
 }
@@ -141,14 +143,14 @@ test "a tab that was frozen clears its picks when it catches up with other build
 test "buildings that are beyond help come first, and say at which degrees" {
   set_time_limit(120s)
   tab = open_tab("/")
-  enter(tab, "Cooling on the way", "10")
+  enter(tab, margin_field, "10")
   expect summary(tab)[0]
     == "1 building is cold. The picked work adds no radiators and 0.08 m³/h of flow."
   expect names(tab) == ["Old School"] and shortages(tab) == ["1 degree"]
   expect chosen(tab) == ["5.28 m³/h"]
 
   tab.type("Outdoor temperature", "15")
-  enter(tab, "Supply to send", "30")
+  enter(tab, supply_field, "30")
   expect names(tab) == [
     "Care Home", "Mill Flats", "Birch Tower", "Town Hall", "Library", "Old School", "Sports Hall",
   ]
@@ -213,8 +215,8 @@ test "work is listed where no curve can work, and with no curve for today nothin
     way => tab.is_disabled(way)
   )
 
-  // The ticket has 1155.0, give or take 0.2. Returns are rounded up to a hundredth of a degree
-  // here, and each hundredth is 0.09 MWh.
+  // Returns are rounded up to a hundredth of a degree, and here each hundredth is 0.09 MWh. So a
+  // model in floats may be a tenth or two lower.
   expect summary(tab)[1] == "After it, your curve would lose 1155.1 MWh."
 
   tab.click("Do the work")
@@ -224,7 +226,7 @@ test "work is listed where no curve can work, and with no curve for today nothin
 
 test "a tab that was frozen neither does nor saves the work on buildings that have since changed" {
   tab = open_five_lower()
-  tab.store(:local, "heating-plan", json.encode(sample.district), is_heard: false)
+  miss_a_save(tab)
   tab.click(each("Do the work", "Save work list"))
   expect tab.downloads().is_empty()
   expect messages(tab).map(it => it.starts_with("Another tab")) == [true]
