@@ -1,7 +1,7 @@
 // What the page tests share. Their expected figures come from a separate model of the same physics,
 // in floats and in closed form.
 import json
-import test_tabs { BrowserTab, css, open_blank_tab }
+import test_tabs { BrowserTab, css, open_blank_tab, open_tab }
 import ./rules/building { Building }
 import ./rules/curve { Curve }
 import ./rules/examples { short_header, narrow_pipe, textbook }
@@ -30,6 +30,15 @@ pub fn open_network(
   tab
 }
 
+// Opens the sample, for a test that needs the browser's own undo or layout. Asking for a box is
+// what moves it to Chromium.
+pub fn open_in_chromium(browser: Str = "tab") -> BrowserTab {
+  tab = open_tab("/", browser: browser)
+  tab.resize(1400, 900)
+  _ = tab.bounding_box(css("h1"))
+  tab
+}
+
 // Another tab saves this plan while this one is frozen, so it doesn't hear of that.
 pub fn miss_a_save(tab: BrowserTab, missed: Plan = sample.district) {
   tab.store(:local, "heating-plan", json.encode(missed), is_heard: false)
@@ -47,6 +56,10 @@ pub fn messages(tab: BrowserTab) -> List<Text> { tab.texts(css(".toast, #notices
 
 // The points of the line that's drawn, with each supply negated.
 pub fn drawn_curve(tab: BrowserTab) -> Text? { tab.attribute(css("polyline.supply"), "points") }
+
+pub fn supply_at_coldest(tab: BrowserTab) -> Text? {
+  tab.attribute("Supply at −20 °C", "aria-valuenow")
+}
 
 pub fn enter(tab: BrowserTab, field: Str, entry: Str) {
   tab.type(field, entry)

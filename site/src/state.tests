@@ -1,11 +1,40 @@
 import json
-import test_tabs { BrowserTab, css, open_tab }
-import ./helpers { fill_in, miss_a_save, open_lines, open_network }
+import test_tabs { BrowserTab, css, open_blank_tab, open_tab }
+import ./helpers {
+  cells, drawn_curve, fill_in, margin_field, miss_a_save, open_lines, open_network,
+}
 
 with test_tabs
 
 fn saved_plan(tab: BrowserTab) -> Plan {
   json.decode<Plan>(tab.stored(:local, "heating-plan") else "") catch _ { panic("a plan is saved") }
+}
+
+test "loading the sample can be taken back from its notice" {
+  tab = open_network()
+  tab.click("Load the sample")
+  expect tab.count(css(".street li")) == 7
+  tab.click("Take it back")
+  expect tab.count(css(".street li")) == 2
+}
+
+test "a notice never takes back a later change" {
+  tab = open_network()
+  tab.click("Remove all buildings")
+  tab.click("All +1°")
+  tab.click("Take it back")
+  expect tab.count(css(".street li")) == 0
+  expect drawn_curve(tab) == "-20,-101 15,-51"
+}
+
+test "a notice takes back its own change, after later ones that cancel out" {
+  tab = open_network()
+  tab.click("Remove all buildings")
+  tab.click("All +1°")
+  tab.click("All −1°")
+  tab.click("Take it back")
+  expect tab.count(css(".street li")) == 2
+  expect drawn_curve(tab) == "-20,-100 15,-50"
 }
 
 test "whatever follows a notice, its button takes back just that change or says that it can't" {
@@ -104,4 +133,19 @@ test "the sample's curve goes whenever the whole list does, and no other curve f
 
   while not tab.is_disabled("Undo") { tab.click("Undo") }
   expect saved_plan(tab) == before
+}
+
+test "a plan that was saved before there was a margin opens whole, with none" {
+  tab = open_blank_tab()
+  old_plan = """
+    \{"buildings":[\{"id":1,"name":"Mill","demand":100.0,"radiators":100.0,"max_flow":8.60,"room":20}],
+    "pipes":\{"route":1000,"leakage":0.25},"winter":"harsh",
+    "curve":\{"points":[\{"outdoor":-20,"supply":95},\{"outdoor":15,"supply":45}]},
+    "today":\{"points":[\{"outdoor":-20,"supply":100},\{"outdoor":15,"supply":50}]}}
+    """
+  tab.store(:local, "heating-plan", old_plan)
+  tab.visit("/")
+  expect cells(tab, 1) == ["Mill"] and tab.value(margin_field) == "0"
+  expect drawn_curve(tab) == "-20,-95 15,-45"
+  expect tab.attribute(css("polyline.today"), "points") == "-20,-100 15,-50"
 }

@@ -1,4 +1,4 @@
-import test_tabs { BrowserTab, css, open_blank_tab, open_tab }
+import test_tabs { BrowserTab, css, open_tab }
 import ../helpers {
   cells, drawn_curve, enter, leakage_field, margin_field, open_file, open_lines, open_network,
   route_field, supply_field, verdict,
@@ -22,33 +22,6 @@ test "a length that's impossible is turned down" {
   tab.type(route_field, "0")
   tab.focus("Winter")
   expect tab.value(route_field) == "1000" and tab.is_disabled("Undo")
-}
-
-test "loading the sample can be taken back from its notice" {
-  tab = open_network()
-  tab.click("Load the sample")
-  expect tab.count(css(".street li")) == 7
-  tab.click("Take it back")
-  expect tab.count(css(".street li")) == 2
-}
-
-test "a notice never takes back a later change" {
-  tab = open_network()
-  tab.click("Remove all buildings")
-  tab.click("All +1°")
-  tab.click("Take it back")
-  expect tab.count(css(".street li")) == 0
-  expect drawn_curve(tab) == "-20,-101 15,-51"
-}
-
-test "a notice takes back its own change, after later ones that cancel out" {
-  tab = open_network()
-  tab.click("Remove all buildings")
-  tab.click("All +1°")
-  tab.click("All −1°")
-  tab.click("Take it back")
-  expect tab.count(css(".street li")) == 2
-  expect drawn_curve(tab) == "-20,-100 15,-50"
 }
 
 test "a setting is read as the operator's language writes it, and its field follows Undo" {
@@ -139,19 +112,4 @@ test "removing the buildings keeps the margin, and the sample has none" {
   expect tab.value(margin_field) == "3"
   tab.click("Load the sample")
   expect tab.value(margin_field) == "0"
-}
-
-test "a plan that was saved before there was a margin opens whole, with none" {
-  tab = open_blank_tab()
-  saved = """
-    \{"buildings":[\{"id":1,"name":"Mill","demand":100.0,"radiators":100.0,"max_flow":8.60,"room":20}],
-    "pipes":\{"route":1000,"leakage":0.25},"winter":"harsh",
-    "curve":\{"points":[\{"outdoor":-20,"supply":95},\{"outdoor":15,"supply":45}]},
-    "today":\{"points":[\{"outdoor":-20,"supply":100},\{"outdoor":15,"supply":50}]}}
-    """
-  tab.store(:local, "heating-plan", saved)
-  tab.visit("/")
-  expect cells(tab, 1) == ["Mill"] and tab.value(margin_field) == "0"
-  expect drawn_curve(tab) == "-20,-95 15,-45"
-  expect tab.attribute(css("polyline.today"), "points") == "-20,-100 15,-50"
 }
