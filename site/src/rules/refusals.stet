@@ -43,9 +43,10 @@ fn wrong_content(text: Str, problem: csv.RecordError) -> Text {
   heading = problem.column.trim()
   at = grid.headings.find(heading) else return missing_heading(grid, problem.line, heading)
   cell = grid.cells_on(problem.line)[at]
+  is_figure = grid.known_column(at) != Column.name
   sentences([
     "Line {problem.line} has {quoted(cell)} in {grid.column(at)}.",
-    advice_on_mark(text, grid.separator, if heading == "name" { "" } else { cell }),
+    if is_figure { advice_on_mark(text, grid.separator, cell) } else { "" },
     grid.allowed_in(at),
   ])
 }

@@ -25,11 +25,13 @@ data WorkLine {
 WorkLine is csv.Csv
 
 // A line's figures as they're written, before it's known which mark they use.
-data Figures { demand_kw: Figure, radiators_kw: Figure, max_flow_m3h: Figure, room_c: Figure = "" }
+data Figures<T> { demand_kw: T, radiators_kw: T, max_flow_m3h: T, room_c: T? = none }
 
-Figures is csv.Csv
+Figures<T: csv.Csv> is csv.Csv
 
-type Figure = Text where not may_mark_thousands(it)
+const as_written = csv.RecordOptions { allow_missing: ["room_c"], trim_cells: true }
+
+type Unambiguous = Text where not may_mark_thousands(it)
 
 pub fn write(buildings: [Building]) -> Text {
   write_lines(buildings.map(building => Line {
@@ -68,18 +70,7 @@ fn write_lines<T: csv.Csv>(lines: [T]) -> Text {
 
 // One bad line fails the whole file, since a building that was skipped would go unchecked.
 pub fn read(text: Str) -> List<Building> fails csv.ParseError | csv.RecordError {
-  separator = csv.guess_separator(text)
-  options = csv.RecordOptions {
-    allow_missing: if has_spare_cells(text, separator) { [] } else { ["room_c"] },
-    trim_cells: true,
-    unescape_formulas: true,
-    decimal_mark: if separator == ',' { :point } else { decimal_mark(text, separator) },
-  }
-
-  lines = csv.decode<Line>(text, separator, options)
-
-  // Once it's a number, 1.500 can't be told from 1.5. So this looks at how each is written.
-  _ = figures(text, separator)
+  lines = read_lines(text, csv.guess_separator(text))
   List.filled_by(lines.size, i => Building {
     id: i + 1,
     name: lines[i].name,
@@ -90,6 +81,30 @@ pub fn read(text: Str) -> List<Building> fails csv.ParseError | csv.RecordError 
   })
 }
 
+// The order of these steps decides which of two faults is reported. A figure that could be two
+// numbers comes last between commas. Elsewhere it has to come before the decimal mark is chosen,
+// since it would sway that.
+fn read_lines(text: Str, separator: csv.Separator) -> List<Line> {
+  options = csv.RecordOptions {
+    allow_missing: if has_spare_cells(text, separator) { [] } else { ["room_c"] },
+    trim_cells: true,
+    unescape_formulas: true,
+    decimal_mark: :point,
+  }
+
+  if separator == ',' {
+    lines = csv.decode<Line>(text, separator, options)
+    refuse_ambiguous_figures(text, separator)
+    return lines
+  }
+
+  refuse_ambiguous_figures(text, separator)
+  csv.decode<Line>(text, separator, csv.RecordOptions {
+    ..options,
+    decimal_mark: decimal_mark(text, separator),
+  })
+}
+
 // Whether any row has more than the four cells that every building needs. One of them may be its
 // room under another heading, so the usual 20 °C can't be assumed.
 fn has_spare_cells(text: Str, separator: csv.Separator) -> Bool {
@@ -97,19 +112,23 @@ fn has_spare_cells(text: Str, separator: csv.Separator) -> Bool {
   reader.read_all().any(row => row.count(cell => not cell.is_blank()) > 4)
 }
 
-// Only the figures decide this, since a name may have a comma in it too.
-pub fn decimal_mark(text: Str, separator: csv.Separator) -> csv.DecimalMark {
-  has_comma = figures(text, separator).any(line => {
-    "{line.demand_kw}{line.radiators_kw}{line.max_flow_m3h}{line.room_c}".has(',')
+// Only the figures decide this, since a name may have a comma in it too. It fails only if the file
+// lacks their columns or can't be split into cells, and never for what a figure says.
+pub fn decimal_mark(text: Str, separator: csv.Separator) -> csv.DecimalMark
+    fails csv.ParseError | csv.RecordError {
+  has_comma = csv.decode<Figures<Text>>(text, separator, as_written).any(line => {
+    "{line.demand_kw}{line.radiators_kw}{line.max_flow_m3h}{line.room_c else ""}".has(',')
   })
 
   if has_comma { :comma } else { :point }
 }
 
-// This fails at a figure that could be two numbers.
-fn figures(text: Str, separator: csv.Separator) -> List<Figures> {
-  options = csv.RecordOptions { allow_missing: ["room_c"], trim_cells: true }
-  csv.decode<Figures>(text, separator, options)
+// Fails at the first figure that could be two numbers. Once it's a number, 1.500 can't be told from
+// 1.5, so this reads each as text. The csv library applies the rule, since it knows each one's
+// line.
+fn refuse_ambiguous_figures(text: Str, separator: csv.Separator)
+    fails csv.ParseError | csv.RecordError {
+  _ = csv.decode<Figures<Unambiguous>>(text, separator, as_written)
 }
 
 // 1.500 and 1,500 are each 1500 in some countries, and one and a half in others.
