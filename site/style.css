@@ -74,6 +74,9 @@ main, .stage, .side { display: grid; grid-template-columns: minmax(0, 1fr); gap:
 
 .panel h2 { margin: 0; font-size: 1.15rem }
 
+.foot { display: grid; grid-template-columns: repeat(auto-fit, minmax(min(18rem, 100%), 1fr)); gap: 1rem 2.5rem }
+.foot > div { display: grid; align-content: start; gap: 0.5rem }
+
 @media (width < 40rem) {
   .page { padding-inline: 0.5rem }
   .panel { padding-inline: 0.7rem }

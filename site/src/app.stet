@@ -10,6 +10,7 @@ import ./views/exports { ExportButtons }
 import ./views/losses { Losses }
 import ./views/method { Method }
 import ./views/ranking { Ranking }
+import ./views/settings { Settings }
 import ./views/sheet_buttons
 import ./views/street { Street }
 import ./views/verdict { Verdict }
@@ -72,7 +73,7 @@ view Page() {
       <WorkList/>
       <div class="side"><Losses/><Ranking/></div>
       <Buildings/>
-      <Method/>
+      <section class="panel foot"><Settings/><Method/></section>
     </main>
     <toasts.ToastList/>
     <tooltips.Tooltips/>

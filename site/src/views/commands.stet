@@ -1,6 +1,7 @@
 // The buttons and shortcuts that act on the whole curve or the whole plan.
 import icons { Icon }
 import widgets/shortcuts { Command }
+import ../rules/sample
 import ../state
 import ./entry
 
@@ -50,4 +51,19 @@ pub view CurveButtons() {
       <Icon name={icons.arrow_down_to_line}/>"Drop to lowest"
     </button>
   </div>
+}
+
+pub view DistrictButtons() {
+  <div class="row">
+    <button class="small" on.click={remove_all()}>"Remove all buildings"</button>
+    <button class="small" on.click={load_sample()}>"Load the sample"</button>
+  </div>
+}
+
+fn remove_all() {
+  state.change_with_notice("Removed all the buildings.", it => it.replace_buildings([]))
+}
+
+fn load_sample() {
+  state.change_with_notice("Loaded the sample district.", it => it = sample.district)
 }
