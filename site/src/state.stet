@@ -1,4 +1,4 @@
-// The plan that's being worked on, and all that follows from it.
+// The plan that's being worked on, its history, and all that follows from it for more than one view.
 import storage
 import extra/undo
 import widgets/toasts
@@ -12,6 +12,7 @@ import ./rules/plan { Plan }
 import ./rules/sample
 import ./rules/units { Outdoor, Supply, coldest, nearest_supply }
 import ./rules/ways { Way }
+import ./rules/work
 
 // A drag only shows on top of the saved curve until it's let go, so it can be dropped at any time.
 data Drag { outdoor: Outdoor, from: Supply, to: Supply }
@@ -35,7 +36,7 @@ pub live buildings = @saved.value.buildings
 pub live pipes = @saved.value.pipes
 pub live margin = @saved.value.margin
 pub live winter = @saved.value.winter
-pub live today = @saved.value.today
+pub live today_curve = @saved.value.today
 pub live next_id = @saved.value.next_id()
 pub live settled_curve = @saved.value.curve
 pub live shown_curve = dragged(@settled_curve, @drag)
@@ -51,6 +52,10 @@ pub live lowest_curve = lowest.curve_along(@limits)
 pub live degrees = network.run_winter(@buildings, @shown_curve, @margin, @pipes, @winter)
 pub live day = @degrees[@outdoor - coldest]
 pub live lowest_losses = @lowest_curve.map(it => losses(@buildings, it))
+pub live today_losses = @today_curve.map(it => losses(@buildings, it))
+
+// This waits for a drag to be let go, which keeps the drag smooth.
+pub live jobs = work.jobs(@buildings, @settled_curve, @margin)
 
 pub fn whole_plan() -> Plan { @saved.value }
 

@@ -48,7 +48,7 @@ view Drawing() {
     if ranking.previewed is some(upgrade) {
       <polyline class="preview" points={steps_along(upgrade.limits)}/>
     }
-    if state.today is some(today) { <polyline class="today" points={line_through(today)}/> }
+    if state.today_curve is some(today) { <polyline class="today" points={line_through(today)}/> }
     if not state.buildings.is_empty() { <polyline class="return" points={@returns.join(" ")}/> }
     <polyline class="supply" points={line_through(state.shown_curve)}/>
   </svg>
@@ -93,7 +93,7 @@ fn steps_along(limits: [Limit]) -> Text {
 view Legend() {
   <ul class="legend">
     <li class="supply">"Your supply curve"</li>
-    if state.today is not none { <li class="today">"Today’s curve"</li> }
+    if state.today_curve is not none { <li class="today">"Today’s curve"</li> }
     <li class="needed">"Lowest workable"</li>
     <li class="return">"Return water"</li>
     if ranking.previewed is not none { <li class="preview">"After the upgrade"</li> }

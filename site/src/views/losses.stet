@@ -5,8 +5,7 @@ import ../state
 import ./words
 
 live yours = network.megawatt_hours_lost(state.degrees)
-pub live today = state.today.map(it => state.losses(state.buildings, it))
-live most = max(max(@yours, @today else 0.0), max(state.lowest_losses else 0.0, 0.001))
+live most = max(max(@yours, state.today_losses else 0.0), max(state.lowest_losses else 0.0, 0.001))
 
 pub view Losses() {
   <section class="panel losses" aria-labelledby="losses-title">
@@ -26,7 +25,7 @@ pub view Losses() {
       <p class="muted">"Losses are totaled once there’s a building to heat."</p>
     } else {
       <p class="total"><strong>{words.energy(@yours)}</strong>" from October to April"</p>
-      if @today is some(today) {
+      if state.today_losses is some(today) {
         <p class="saving" class.success={state.is_accepted and @yours < today}>
           {comparison(@yours, today, state.is_accepted)}
         </p>
@@ -36,13 +35,15 @@ pub view Losses() {
         </p>
       }
       <dl>
-        if @today is not none { <Bar kind="today" label="Today’s curve" lost={@today}/> }
+        if state.today_losses is not none {
+          <Bar kind="today" label="Today’s curve" lost={state.today_losses}/>
+        }
         <Bar kind="yours" label="Your curve" lost={@yours}/>
         <Bar kind="lowest" label="Lowest workable" lost={state.lowest_losses}/>
       </dl>
       <button
         class="link"
-        disabled={state.shown_curve == state.today}
+        disabled={state.shown_curve == state.today_curve}
         on.click={state.change(it => it.today = it.curve)}
       >
         "Make yours today’s curve"
@@ -61,14 +62,5 @@ view Bar(kind: Literal, label: Str, lost: F64?) {
 // Heat that's saved by leaving a building cold isn't offered as a saving.
 fn comparison(lost: F64, before: F64, is_accepted: Bool) -> Text {
   if not is_accepted { return "It doesn’t count while a building is cold." }
-  against_today(lost, before)
-}
-
-pub fn against_today(lost: F64, before: F64) -> Text {
-  if lost == before { return "The same as today." }
-
-  difference = (lost - before).abs()
-  direction = if lost < before { "less" } else { "more" }
-  percent = (difference / before.abs() * 100.0).to_fixed(1)
-  "{words.energy(difference)} {direction} than today, or {percent}%."
+  words.against_today(lost, before)
 }

@@ -4,7 +4,6 @@ import ../rules/acceptance
 import ../rules/units { Margin, max_supply }
 import ../state
 import ./words
-import ./work_list
 
 live cold_names = state.checked.cold.map(building => building.name)
 live unworkable = state.limits.filter(limit => limit.supply is none).map(limit => limit.outdoor)
@@ -46,7 +45,7 @@ pub view Verdict() {
 
 // The chart and the street fill most screens, so the list is often just out of sight.
 view WorkLink() {
-  if not work_list.jobs.is_empty() { <a href="#work">"See the work"</a> }
+  if not state.jobs.is_empty() { <a href="#work">"See the work"</a> }
 }
 
 // This leads its sentence, since a narrow screen cuts off the end.

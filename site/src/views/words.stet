@@ -21,6 +21,15 @@ pub fn cubic_meters(liters: Int) -> Text {
 
 pub fn energy(megawatt_hours: F64) -> Text { "{megawatt_hours.to_fixed(1)} MWh" }
 
+pub fn against_today(lost: F64, before: F64) -> Text {
+  if lost == before { return "The same as today." }
+
+  difference = (lost - before).abs()
+  direction = if lost < before { "less" } else { "more" }
+  percent = (difference / before.abs() * 100.0).to_fixed(1)
+  "{energy(difference)} {direction} than today, or {percent}%."
+}
+
 // A decimal without the zeros at its end.
 pub fn plain<D: Decimal>(number: D) -> Text { "{F64(number.units) / 10.0.powi(D.places)}" }
 

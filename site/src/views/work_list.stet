@@ -9,7 +9,6 @@ import ../rules/ways { Offer, Way }
 import ../rules/work { Job }
 import ../state
 import ./colors { tint }
-import ./losses
 import ./words
 
 // The table only pages through these, and each cell is drawn from the job that its row names.
@@ -25,12 +24,10 @@ const columns: List<data_table.Column> = [
   column("short", "Short by", numeric: true, has_data: false),
 ] + Way.all.map(way => column(way.name, way.label, cell_class: "wrap", has_data: false))
 
-// This waits for a drag to be let go, which keeps the drag smooth.
-pub live jobs = work.jobs(state.buildings, state.settled_curve, state.margin)
-live after_work = picking.done(state.buildings, @jobs, state.picks)
+live after_work = picking.done(state.buildings, state.jobs, state.picks)
 
 pub view WorkList() {
-  if not @jobs.is_empty() {
+  if not state.jobs.is_empty() {
     <section id="work" class="panel work" aria-labelledby="work-title">
       <header>
         <h2 id="work-title">"Work for this curve"</h2>
@@ -51,29 +48,29 @@ pub view WorkList() {
 
 fn download_work() {
   if state.catch_up_with_notice() == :was_behind { return }
-  Files.download(File([sheet.write_work(@jobs, state.picks)], "work-list.csv"))
+  Files.download(File([sheet.write_work(state.jobs, state.picks)], "work-list.csv"))
 }
 
 fn do_the_work() {
   buildings = @after_work else return
   state.change_with_notice(
-    "Did the work on {@jobs.size.with_noun("building", "buildings")}.",
+    "Did the work on {state.jobs.size.with_noun("building", "buildings")}.",
     it => it.buildings = buildings,
   )
 }
 
 view Summary() {
-  live beyond_help = @jobs.count(job => job.is_beyond_help())
+  live beyond_help = state.jobs.count(job => job.is_beyond_help())
   live lost = @after_work.map(it => state.losses(it, state.settled_curve))
 
   <div class="summary">
     <p>
-      "{@jobs.size.with_noun("building is", "buildings are")} cold. The picked work adds {additions(picking.added(@jobs, state.picks))}."
+      "{state.jobs.size.with_noun("building is", "buildings are")} cold. The picked work adds {additions(picking.added(state.jobs, state.picks))}."
     </p>
     if @lost is some(lost) {
       <p>
         "After it, your curve would lose " <strong>{words.energy(lost)}</strong> "."
-        if losses.today is some(today) { " {losses.against_today(lost, today)}" }
+        if state.today_losses is some(today) { " {words.against_today(lost, today)}" }
       </p>
     } else {
       <p class="hopeless">
@@ -90,12 +87,14 @@ fn additions(added: Added) -> Text {
 }
 
 view Jobs() {
-  live rows = @jobs.map(job => Row { id: job.id, name: job.building.name })
+  live rows = state.jobs.map(job => Row { id: job.id, name: job.building.name })
   live table = data_table.table(@rows, row => "{row.id}", columns)
 
   <data_table.Table table={@table} label="Work for this curve">
     view cell(row, field) {
-      if @jobs.first_where(it => it.id == row.id) is some(job) { <Cell job={job} field={field}/> }
+      if state.jobs.first_where(it => it.id == row.id) is some(job) {
+        <Cell job={job} field={field}/>
+      }
     }
   </data_table.Table>
   if @rows.size > short_list { <data_table.Footer table={@table}/> }
