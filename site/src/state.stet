@@ -1,4 +1,4 @@
-// The plan that's being worked on, its history, and all that follows from it for more than one view.
+// The plan that's being worked on, its history, and whatever several views derive from it.
 import storage
 import extra/undo
 import widgets/toasts

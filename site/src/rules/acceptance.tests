@@ -1,7 +1,7 @@
 import ./examples { textbook }
 import ./lowest
 import ./sample
-import ./units { Supply, nearest_supply }
+import ./units { nearest_supply }
 
 test "a curve that's exactly enough is accepted, and one a degree cooler isn't" {
   expect short_degrees([textbook], Curve.straight(75, 50), 0).is_empty()

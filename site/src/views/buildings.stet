@@ -4,10 +4,11 @@ import icons { Icon }
 import extra/data_table { column }
 import ../rules/building { Building, CubicMetersAnHour, Kilowatts }
 import ../rules/heat
-import ../rules/units { Margin, Outdoor, Supply, max_supply, min_supply }
+import ../rules/units { Margin, Outdoor, Supply, max_supply }
 import ../state
 import ./building_form { BuildingForm }
 import ./colors { tint }
+import ./pager { Pager }
 import ./sheet_buttons { SheetButtons }
 import ./words
 
@@ -28,9 +29,6 @@ data Row {
 Row is fields.Fields
 
 type Form = closed | adding | editing(Building)
-
-// A list that's no longer than this fits on any size of page, so it needs no footer.
-const short_list = 10
 
 const columns = [
   column("name", "Building"),
@@ -67,7 +65,7 @@ pub view Buildings() {
     <data_table.Table table={@table} label="Buildings" empty="There are no buildings yet.">
       view cell(row, field) { <Cell row={row} field={field}/> }
     </data_table.Table>
-    if @rows.size > short_list { <data_table.Footer table={@table}/> }
+    <Pager table={@table}/>
     match @form {
       :closed => {}
       :adding => <BuildingForm key="new" existing={none} on.close={@form = :closed}/>

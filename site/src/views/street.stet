@@ -1,5 +1,5 @@
 // The buildings as they'd be at the outdoor degree that's being looked at.
-import ../rules/heat { Running }
+import ../rules/heat
 import ../rules/lowest
 import ../rules/units { Outdoor, Supply, coldest, mildest }
 import ../state

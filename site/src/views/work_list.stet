@@ -9,15 +9,13 @@ import ../rules/ways { Offer, Way }
 import ../rules/work { Job }
 import ../state
 import ./colors { tint }
+import ./pager { Pager }
 import ./words
 
 // The table only pages through these, and each cell is drawn from the job that its row names.
 data Row { id: Int, name: Text }
 
 Row is fields.Fields
-
-// A list that's no longer than this fits on any size of page, so it needs no footer.
-const short_list = 10
 
 const columns: List<data_table.Column> = [
   column("name", "Building", sortable: false, cell_class: "wrap"),
@@ -97,7 +95,7 @@ view Jobs() {
       }
     }
   </data_table.Table>
-  if @rows.size > short_list { <data_table.Footer table={@table}/> }
+  <Pager table={@table}/>
 }
 
 view Cell(job: Job, field: Str) {
