@@ -4,7 +4,7 @@ import json { Json }
 pub type Kilowatts = Decimal(1)
 pub type CubicMetersAnHour = Decimal(2)
 
-pub const max_rating: Kilowatts = 20_000
+pub const largest_rating: Kilowatts = 20_000
 pub const largest_flow: CubicMetersAnHour = 500
 
 pub type Name = Text
@@ -12,8 +12,10 @@ pub type Name = Text
     "Give it a name of 1 to 80 characters, or fewer with accents."
 
 pub type Demand = Kilowatts where 1 <= it <= 5000, "Give a demand from 1 to 5000 kW."
-pub type Rating = Kilowatts where 1 <= it <= max_rating, "Give a size from 1 to 20000 kW."
-pub type Flow = CubicMetersAnHour where 0.01 <= it <= 500, "Give a flow from 0.01 to 500 m³/h."
+pub type Rating = Kilowatts where 1 <= it <= largest_rating, "Give a size from 1 to 20000 kW."
+
+pub type Flow = CubicMetersAnHour
+  where 0.01 <= it <= largest_flow, "Give a flow from 0.01 to 500 m³/h."
 
 // Every room is warmer than the mildest day, so a building always needs some heat.
 pub type Room = Int where 16 <= it <= 25, "Give a whole number from 16 to 25."

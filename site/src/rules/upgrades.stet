@@ -1,6 +1,6 @@
 // Ranks radiator upgrades by how far each would lower the lowest workable curve.
 import ./acceptance { all_get_enough_heat }
-import ./building { Building, Kilowatts, max_rating }
+import ./building { Building, Kilowatts, largest_rating }
 import ./lemmas
 import ./lowest { Limit, are_limits_of }
 import ./units { Margin, Outdoor, Supply, coldest }
@@ -164,7 +164,7 @@ pub fn enlarged(building: Building, percent: Percent) -> Building {
   claim share < (gain + 1) * 100 or result.radiators == 20_000
 
   tenths = building.radiators.units * (100 + percent) / 100
-  Building { ..building, radiators: Kilowatts.units(min(tenths, max_rating.units)) }
+  Building { ..building, radiators: Kilowatts.units(min(tenths, largest_rating.units)) }
 }
 
 fn try_upgrade(

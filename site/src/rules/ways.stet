@@ -1,5 +1,5 @@
 // The three ways to enlarge a cold building, and how little of each keeps it warm under a curve.
-import ./building { Building, CubicMetersAnHour, Kilowatts, largest_flow, max_rating }
+import ./building { Building, CubicMetersAnHour, Kilowatts, largest_flow, largest_rating }
 import ./curve { Curve }
 import ./halving { threshold }
 import ./heat
@@ -100,7 +100,7 @@ pub fn grown(building: Building, way: Way, steps: Steps) -> Building {
 
   Building {
     ..building,
-    radiators: Kilowatts.units(min(tenths + more_radiators, max_rating.units)),
+    radiators: Kilowatts.units(min(tenths + more_radiators, largest_rating.units)),
     max_flow: CubicMetersAnHour.units(min(hundredths + more_flow, largest_flow.units)),
   }
 }

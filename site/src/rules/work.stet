@@ -1,5 +1,5 @@
 // Lists the work that a curve needs: a job for each building that it leaves cold.
-import ./building { Building, largest_flow, max_rating }
+import ./building { Building, largest_flow, largest_rating }
 import ./curve { Curve }
 import ./heat
 import ./laws
@@ -95,7 +95,7 @@ fn job_for(building: Building, curve: Curve, margin: Margin) -> Job {
   claim terminates
   claim result.building == building and is_right(result, curve, margin)
 
-  largest = Building { ..building, radiators: max_rating, max_flow: largest_flow }
+  largest = Building { ..building, radiators: largest_rating, max_flow: largest_flow }
   offers = Way.all.filter_map(way => ways.least(building, way, curve, margin))
   hopeless = cold_degrees(largest, curve, margin)
 
