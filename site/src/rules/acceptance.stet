@@ -25,6 +25,16 @@ pub spec fn heats_all(buildings: [Building], curve: Curve, margin: Margin) -> Bo
   }
 }
 
+// Whether the curve gives these buildings enough heat at this degree. It takes a list, so that a
+// whole district looks up its supply only once.
+pub fn are_warm_at(outdoor: Outdoor, buildings: [Building], curve: Curve, margin: Margin) -> Bool {
+  claim never panics
+  claim result == all_get_enough_heat(buildings, outdoor, curve.supply_at(outdoor), margin)
+
+  water = arriving(curve.supply_at(outdoor), margin)
+  buildings.all(building => heat.stays_warm(building, outdoor, water))
+}
+
 // What the page says of a curve: whether it's accepted, and if not, when it's too cool and for
 // whom.
 pub data Check { is_accepted: Bool, short_degrees: List<Outdoor>, cold: List<Building> }
@@ -43,10 +53,8 @@ pub fn check(buildings: [Building], curve: Curve, margin: Margin) -> Check {
   }
 
   short = short_degrees(buildings, curve, margin)
-  cold = buildings.filter(building => short.any(outdoor => {
-    not heat.stays_warm(building, outdoor, arriving(curve.supply_at(outdoor), margin))
-  }))
-
+  cold =
+    buildings.filter(building => short.any(it => not are_warm_at(it, [building], curve, margin)))
   Check { is_accepted: short.is_empty() and not buildings.is_empty(), short_degrees: short, cold }
 }
 
@@ -77,8 +85,7 @@ pub fn short_degrees(buildings: [Building], curve: Curve, margin: Margin) -> Lis
 
   var short = List<Outdoor>()
   for outdoor in coldest..=mildest {
-    water = arriving(curve.supply_at(outdoor), margin)
-    if not buildings.all(it => heat.stays_warm(it, outdoor, water)) { short.push(outdoor) }
+    if not are_warm_at(outdoor, buildings, curve, margin) { short.push(outdoor) }
   }
 
   short

@@ -1,11 +1,11 @@
 // The three ways to enlarge a cold building, and how little of each keeps it warm under a curve.
+import ./acceptance { are_warm_at }
 import ./building { Building, CubicMetersAnHour, Kilowatts, largest_flow, largest_rating }
 import ./curve { Curve }
 import ./halving { threshold }
-import ./heat
 import ./laws
 import ./lemmas
-import ./units { Margin, Outdoor, arriving, outdoors }
+import ./units { Margin, Outdoor, outdoors }
 
 pub table Way | label: Str {
   radiators   | "Radiators"
@@ -114,7 +114,7 @@ pub fn is_warm(building: Building, curve: Curve, margin: Margin) -> Bool {
   claim never panics
   claim result == is_kept_warm(building, curve, margin)
 
-  outdoors.all(it => heat.stays_warm(building, it, arriving(curve.supply_at(it), margin)))
+  outdoors.all(it => are_warm_at(it, [building], curve, margin))
 }
 
 proof fn fewer_steps_are_never_better(

@@ -1,10 +1,11 @@
 // Lists the work that a curve needs: a job for each building that it leaves cold.
+import ./acceptance { are_warm_at }
 import ./building { Building, largest_flow, largest_rating }
 import ./curve { Curve }
 import ./heat
 import ./laws
 import ./lemmas
-import ./units { Margin, Outdoor, arriving, outdoors }
+import ./units { Margin, Outdoor, outdoors }
 import ./ways { Offer, Way, is_kept_warm, is_least, is_useless }
 
 pub data Job {
@@ -125,7 +126,7 @@ fn cold_degrees(building: Building, curve: Curve, margin: Margin) -> List<Outdoo
   }
 
   proof lemmas.every_degree_is_checked()
-  outdoors.filter(it => not heat.stays_warm(building, it, arriving(curve.supply_at(it), margin)))
+  outdoors.filter(it => not are_warm_at(it, [building], curve, margin))
 }
 
 fn degrees_short(building: Building, curve: Curve, margin: Margin) -> Int {
