@@ -68,10 +68,11 @@ These rules are proved for every building, curve and margin that can be entered.
 - **The building that sets the limit** is cold a degree below it, or at 120 °C if nothing works. No
   other needs hotter water, even where several need more than 120 °C. The "Limit set by" strip gives
   each building just the degrees at which it sets the limit.
-- **An upgrade** enlarges just one building's radiators, by the share that you choose, and never
-  leaves anyone cold at a supply that worked. It's listed, once, exactly when it lowers the lowest
-  curve somewhere or makes a degree workable. Its curve, workable degrees, total drop and largest drop
-  are right. The most degrees made workable comes first, and then the greatest total drop.
+- **An upgrade** enlarges just one building's radiators, by the share that you choose but not past
+  20000 kW, and never leaves anyone cold at a supply that worked. It's listed, once, exactly when it
+  lowers the lowest curve somewhere or makes a degree workable. Its curve, workable degrees, total drop
+  and largest drop are right. The most degrees made workable comes first, and then the greatest total
+  drop.
 - **The work list** has each building that the curve leaves cold, once, and no other. Its **degrees
   short** are the fewest by which the whole curve would have to rise to keep it warm, even past
   120 °C. It's **beyond help** exactly when 20000 kW of radiators and 500 m³/h of flow leave it cold at
